@@ -1,0 +1,135 @@
+// The bus's messages, and their bytes.
+//
+// A message is a header of three bytes and then a body. The header has the message's code, and the
+// size of the body as a big-endian number.
+pub module
+
+import codec
+
+pub const header_size = 3
+pub const max_payload_size = 1024
+
+pub type Payload = List<u8> where it.size <= max_payload_size
+
+// What a test sends. The numbers are as they came, since it's for the hub to refuse a bad one.
+pub type Message =
+  | count_ports
+  | get_status(port: u8)
+  | reset(port: u8)
+  | end_reset(port: u8)
+  | set_address(port: u8, address: u8)
+  | get_descriptor(port: u8, index: u8)
+  | configure(port: u8, configuration: u8)
+  | read(address: u8, endpoint: u8)
+  | write(address: u8, endpoint: u8, payload: Payload)
+  | expect_stall
+
+table Kind       | code: u8 | min_body: u16 | max_body: u16 {
+  count_ports    | 0x01     | 0             | 0
+  get_status     | 0x02     | 1             | 1
+  reset          | 0x03     | 1             | 1
+  end_reset      | 0x04     | 1             | 1
+  set_address    | 0x05     | 2             | 2
+  get_descriptor | 0x06     | 2             | 2
+  configure      | 0x07     | 2             | 2
+  read           | 0x10     | 2             | 2
+  write          | 0x11     | 2             | 2 + max_payload_size
+  expect_stall   | 0x20     | 0             | 0
+}
+
+pub table DecodeError | description: Str {
+  truncated           | "is truncated"
+  overlong            | "is overlong"
+  unknown_code        | "has an unknown code"
+}
+
+// The bytes that stand for a message, as README.md gives them.
+pub spec fn bytes_of(message: Message) -> [u8] {
+  match message {
+    :count_ports => [0x01, 0, 0]
+    :get_status(port) => [0x02, 0, 1, port]
+    :reset(port) => [0x03, 0, 1, port]
+    :end_reset(port) => [0x04, 0, 1, port]
+    :set_address(port, address) => [0x05, 0, 2, port, address]
+    :get_descriptor(port, index) => [0x06, 0, 2, port, index]
+    :configure(port, configuration) => [0x07, 0, 2, port, configuration]
+    :read(address, endpoint) => [0x10, 0, 2, address, endpoint]
+    :write(address, endpoint, payload) => {
+      size = payload.size + 2
+      [0x11, u8(size / 256), u8(size % 256), address, endpoint] + payload
+    }
+    :expect_stall => [0x20, 0, 0]
+  }
+}
+
+data Header { kind: Kind, message_size: Size }
+
+fn read_header(bytes: [u8]) -> Header {
+  [code, high, low, ..] = bytes else fail DecodeError.truncated
+  kind = Kind.all.first_where(kind => kind.code == code) else fail DecodeError.unknown_code
+  body_size = Int(high) * 256 + low
+  if body_size < kind.min_body { fail DecodeError.truncated }
+  if body_size > kind.max_body { fail DecodeError.overlong }
+  Header { kind, message_size: header_size + body_size }
+}
+
+// Decodes exactly one message.
+pub fn decode(bytes: [u8]) -> Message fails DecodeError {
+  // What comes out accounts for every byte that went in, and needs no more.
+  claim if succeeds { bytes_of(result) == bytes }
+  claim never panics
+
+  header = read_header(bytes)
+  if bytes.size < header.message_size { fail DecodeError.truncated }
+  if bytes.size > header.message_size { fail DecodeError.overlong }
+
+  body = bytes[header_size..]
+  match header.kind {
+    :count_ports => :count_ports
+    :get_status => :get_status(body[0])
+    :reset => :reset(body[0])
+    :end_reset => :end_reset(body[0])
+    :set_address => :set_address(body[0], body[1])
+    :get_descriptor => :get_descriptor(body[0], body[1])
+    :configure => :configure(body[0], body[1])
+    :read => :read(body[0], body[1])
+    :write => :write(body[0], body[1], copy body[2..])
+    :expect_stall => :expect_stall
+  }
+}
+
+pub proof fn whole_message_is_decoded(message: Message, bytes: [u8]) {
+  require bytes == bytes_of(message)
+
+  claim decode(bytes) returns message
+}
+
+pub proof fn truncated_message_is_refused(message: Message, bytes: [u8]) {
+  require bytes.size < bytes_of(message).size and bytes == bytes_of(message)[..bytes.size]
+
+  claim decode(bytes) fails DecodeError.truncated
+}
+
+pub proof fn overlong_message_is_refused(message: Message, bytes: [u8]) {
+  require bytes.size > bytes_of(message).size
+    and bytes[..bytes_of(message).size] == bytes_of(message)
+
+  claim decode(bytes) fails DecodeError.overlong
+}
+
+// The message as a transcript or a result shows it.
+pub fn Message.describe(self) -> Text {
+  match self {
+    :count_ports => "count_ports"
+    :get_status(port) => "get_status port={port}"
+    :reset(port) => "reset port={port}"
+    :end_reset(port) => "end_reset port={port}"
+    :set_address(port, address) => "set_address port={port} address={address}"
+    :get_descriptor(port, index) => "get_descriptor port={port} index={index}"
+    :configure(port, configuration) => "configure port={port} configuration={configuration}"
+    :read(address, endpoint) => "read address={address} endpoint={endpoint}"
+    :write(address, endpoint, payload) =>
+      "write address={address} endpoint={endpoint} payload={codec.hex(payload)}"
+    :expect_stall => "expect_stall"
+  }
+}
