@@ -24,17 +24,17 @@ pub type Message =
   | write(address: u8, endpoint: u8, payload: Payload)
   | expect_stall
 
-table Kind       | code: u8 | min_body: u16 | max_body: u16 {
-  count_ports    | 0x01     | 0             | 0
-  get_status     | 0x02     | 1             | 1
-  reset          | 0x03     | 1             | 1
-  end_reset      | 0x04     | 1             | 1
-  set_address    | 0x05     | 2             | 2
-  get_descriptor | 0x06     | 2             | 2
-  configure      | 0x07     | 2             | 2
-  read           | 0x10     | 2             | 2
-  write          | 0x11     | 2             | 2 + max_payload_size
-  expect_stall   | 0x20     | 0             | 0
+internal table Kind | code: u8 | min_body: u16 | max_body: u16 {
+  count_ports       | 0x01     | 0             | 0
+  get_status        | 0x02     | 1             | 1
+  reset             | 0x03     | 1             | 1
+  end_reset         | 0x04     | 1             | 1
+  set_address       | 0x05     | 2             | 2
+  get_descriptor    | 0x06     | 2             | 2
+  configure         | 0x07     | 2             | 2
+  read              | 0x10     | 2             | 2
+  write             | 0x11     | 2             | 2 + max_payload_size
+  expect_stall      | 0x20     | 0             | 0
 }
 
 pub table DecodeError | description: Str {
@@ -62,9 +62,9 @@ pub spec fn bytes_of(message: Message) -> [u8] {
   }
 }
 
-data Header { kind: Kind, message_size: Size }
+internal data Header { kind: Kind, message_size: Size }
 
-fn read_header(bytes: [u8]) -> Header {
+internal fn read_header(bytes: [u8]) -> Header {
   [code, high, low, ..] = bytes else fail DecodeError.truncated
   kind = Kind.all.first_where(kind => kind.code == code) else fail DecodeError.unknown_code
   body_size = Int(high) * 256 + low
