@@ -1,0 +1,46 @@
+// The file of descriptors, which says what's plugged into a hub.
+pub module
+
+import codec
+import json { Json }
+import wire/messages { Payload }
+
+pub data Layout { ports: PortCount, devices: List<Device> }
+  where devices.all(device => 1 <= device.port <= ports),
+    "has a device on a port that the hub lacks",
+    Set.of(devices.map(device => device.port)).size == devices.size, "has two devices on one port"
+
+pub Layout is Json
+
+pub type PortCount = u8 where it >= 1
+
+// The hub passes descriptors on without reading them, so they can be in any format, or broken on
+// purpose. Configurations are numbered from 1.
+pub data Device { port: u8, descriptor: Hex, configurations: Configurations }
+
+pub type Configurations = List<Configuration> where it.size <= 255
+
+pub data Configuration { descriptor: Hex, endpoints: List<Endpoint> = [] }
+  where Set.of(endpoints.map(each => each.number)).size == endpoints.size,
+    "has two endpoints with one number"
+
+// A read returns `data`, and a write replaces it.
+pub data Endpoint { number: u8, data: Hex = Hex { bytes: [] }, writable: Bool = false }
+
+// Bytes that the file gives in hex, with spaces wherever they help.
+pub data Hex { bytes: Payload }
+
+pub Hex is Shown {
+  fn text(self) -> Text { codec.hex(@bytes) }
+}
+
+pub Hex is FromText {
+  misfit = "must be at most 1,024 bytes, each as two hex digits"
+
+  fn read(text: Str) -> Hex? {
+    Hex { bytes: try Payload.of(try codec.from_hex(text.replace(" ", ""))) }
+  }
+}
+
+// A misspelled name is an error, since ignoring it would quietly test against another device.
+pub fn parse(source: [u8]) -> Layout fails json.Error { json.decode_strict<Layout>(source) }

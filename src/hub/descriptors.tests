@@ -1,0 +1,53 @@
+fn problem_with(source: Str) -> Text {
+  _ = parse(source) catch e { return "{e}" }
+  "none"
+}
+
+fn hub_with(devices: [Str]) -> Text { `{"ports": 2, "devices": [` + devices.join(",") + "]}" }
+
+const plain = `{"port": 1, "descriptor": "", "configurations": []}`
+
+test "a device is read with its configurations and endpoints" {
+  layout = parse(hub_with([
+    `{"port": 2, "descriptor": "12 AB cd", "configurations": [{"descriptor": "09", "endpoints": [`
+      + `{"number": 1, "data": "ff"}, {"number": 2, "writable": true}]}]}`,
+  ]))
+
+  endpoints: List<Endpoint> = [
+    Endpoint { number: 1, data: Hex { bytes: [0xff] }, writable: false },
+    Endpoint { number: 2, data: Hex { bytes: [] }, writable: true },
+  ]
+
+  expect layout.ports == 2
+  expect layout.devices == [
+    Device {
+      port: 2,
+      descriptor: Hex { bytes: [0x12, 0xab, 0xcd] },
+      configurations: [Configuration { descriptor: Hex { bytes: [9] }, endpoints }],
+    },
+  ]
+}
+
+test "each device needs a port of its own" {
+  expect problem_with(hub_with([plain, plain.replace("1", "2")])) == "none"
+  expect problem_with(hub_with([plain, plain])).contains("two devices on one port")
+  expect problem_with(hub_with([plain.replace("1", each("0", "3"))])).contains("the hub lacks")
+}
+
+test "a descriptor is hex, and fits in a reply" {
+  expect problem_with(hub_with([plain.replace(`""`, "\"{"00".repeat(1024)}\"")])) == "none"
+
+  bad = each("abc", "zz", "00".repeat(1025))
+  expect problem_with(hub_with([plain.replace(`""`, "\"{bad}\"")]))
+    == `"devices[0].descriptor": must be at most 1,024 bytes, each as two hex digits`
+}
+
+test "endpoints can't share a number" {
+  twins = `[{"descriptor": "", "endpoints": [{"number": 1}, {"number": 1}]}]`
+  expect problem_with(hub_with([plain.replace("[]", twins)])).contains("two endpoints")
+}
+
+test "a misspelled name is refused" {
+  misspelled = `[{"descriptor": "", "endpoint": []}]`
+  expect problem_with(hub_with([plain.replace("[]", misspelled)])).contains("endpoint")
+}
