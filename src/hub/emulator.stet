@@ -1,0 +1,174 @@
+// An emulated hub, which takes each of its devices through enumeration.
+pub module
+
+import wire/messages { Message, Payload }
+import wire/replies { PortState, Reply }
+import ./descriptors { Device, Endpoint, Layout }
+
+type Address = u8 where 1 <= it <= 127
+
+// Why the hub stalled a message.
+pub table Refusal       | description: Str {
+  no_such_port          | "the hub has no such port"
+  empty_port            | "the port has no device"
+  not_reset             | "the port hasn't been reset"
+  in_reset              | "the port is still in reset"
+  not_in_reset          | "the port isn't in reset"
+  already_addressed     | "the port hasn't been reset since it was given an address"
+  address_out_of_range  | "the address isn't between 1 and 127"
+  address_in_use        | "the address is in use"
+  no_address            | "the device has no address yet"
+  no_such_descriptor    | "the device has no such descriptor"
+  no_such_configuration | "the device has no such configuration"
+  not_configured        | "the address isn't configured"
+  no_such_endpoint      | "the configuration has no such endpoint"
+  not_writable          | "the endpoint isn't writable"
+}
+
+// Only a configured device has endpoints, so there's no data for any other to give.
+type Stage = attached | reset | default | addressed(Address) | configured(Address, List<Endpoint>)
+
+// A port that has a device.
+type Slot { device: Device, stage: Stage }
+
+fn Slot.address(self) -> Address? {
+  match @stage {
+    :attached | :reset | :default => none
+    :addressed(address) | :configured(address, _) => address
+  }
+}
+
+pub type Hub { port_count: u8, slots: Map<u8, Slot> }
+
+pub fn Hub.new(layout: Layout) -> Hub {
+  var slots = Map<u8, Slot>()
+  for device in layout.devices { slots[device.port] = Slot { device, stage: :attached } }
+  Hub { port_count: layout.ports, slots }
+}
+
+pub fn Hub.state(self, port: u8) -> PortState {
+  slot = @slots.get(port) else return :empty
+  match slot.stage {
+    :attached => :attached
+    :reset => :reset
+    :default => :default
+    :addressed(_) => :addressed
+    :configured(_, _) => :configured
+  }
+}
+
+// Returns 0 if the port has no device with an address.
+pub fn Hub.address(self, port: u8) -> u8 {
+  slot = @slots.get(port) else return 0
+  slot.address() else 0
+}
+
+// A failure means that the hub stalls the message.
+pub fn Hub.handle(edit self, message: Message) -> Reply fails Refusal {
+  match message {
+    :count_ports => return :ports(@port_count)
+    :get_status(port) => return @status(port)
+    :get_descriptor(port, index) => return :data(@descriptor(port, index))
+    :read(address, endpoint) => return :data(@read(address, endpoint))
+    :reset(port) => @reset(port)
+    :end_reset(port) => @end_reset(port)
+    :set_address(port, address) => @set_address(port, address)
+    :configure(port, configuration) => @configure(port, configuration)
+    :write(address, endpoint, payload) => @write(address, endpoint, payload)
+    :expect_stall => {}  // It's meant for the bench, and means nothing to the hub.
+  }
+
+  :ack
+}
+
+fn Hub.check_port(self, port: u8) {
+  if not 1 <= port <= @port_count { fail Refusal.no_such_port }
+}
+
+fn Hub.check_device(self, port: u8) {
+  if @slots.has(port) { return }
+  @check_port(port)
+  fail Refusal.empty_port
+}
+
+fn Hub.status(self, port: u8) -> Reply {
+  @check_port(port)
+  :status(@state(port), @address(port))
+}
+
+// This also frees the device's address, and forgets what was written to it.
+fn Hub.reset(edit self, port: u8) {
+  @check_device(port)
+  @slots[port].stage = :reset
+}
+
+fn Hub.end_reset(edit self, port: u8) {
+  @check_device(port)
+  if @slots[port].stage is not :reset { fail Refusal.not_in_reset }
+  @slots[port].stage = :default
+}
+
+// A device says nothing until its reset is over.
+fn Hub.check_awake(self, port: u8) {
+  @check_device(port)
+  match @slots[port].stage {
+    :attached => fail Refusal.not_reset
+    :reset => fail Refusal.in_reset
+    :default | :addressed(_) | :configured(_, _) => {}
+  }
+}
+
+fn Hub.set_address(edit self, port: u8, number: u8) {
+  @check_awake(port)
+  if @slots[port].stage is not :default { fail Refusal.already_addressed }
+  address = Address.of(number) else fail Refusal.address_out_of_range
+  if @port_at(address) is not none { fail Refusal.address_in_use }
+  @slots[port].stage = :addressed(address)
+}
+
+// Index 0 is the device's own descriptor, and the rest are its configurations'.
+fn Hub.descriptor(self, port: u8, index: u8) -> Payload {
+  @check_awake(port)
+  device = @slots[port].device
+  if index == 0 { return device.descriptor.bytes }
+  configuration = device.configurations.get(index - 1) else fail Refusal.no_such_descriptor
+  configuration.descriptor.bytes
+}
+
+fn Hub.configure(edit self, port: u8, number: u8) {
+  @check_awake(port)
+  slot = @slots[port]
+  address = slot.address() else fail Refusal.no_address
+  configuration =
+    slot.device.configurations.get(Int(number) - 1) else fail Refusal.no_such_configuration
+  @slots[port].stage = :configured(address, configuration.endpoints)
+}
+
+fn Hub.port_at(self, address: u8) -> u8? {
+  for port, slot in @slots {
+    if slot.address() is some(held) and held == address { return port }
+  }
+
+  none
+}
+
+fn Hub.read(self, address: u8, number: u8) -> Payload {
+  port = @port_at(address) else fail Refusal.not_configured
+  :configured(_, endpoints) = @slots[port].stage else fail Refusal.not_configured
+  endpoints[find_endpoint(endpoints, number)].data.bytes
+}
+
+fn Hub.write(edit self, address: u8, number: u8, payload: Payload) {
+  port = @port_at(address) else fail Refusal.not_configured
+  if edit @slots[port].stage is :configured(_, endpoints) {
+    edit endpoint = endpoints[find_endpoint(endpoints, number)]
+    if not endpoint.writable { fail Refusal.not_writable }
+    endpoint.data.bytes = payload
+  } else {
+    fail Refusal.not_configured
+  }
+}
+
+fn find_endpoint(endpoints: [Endpoint], number: u8) -> Size {
+  endpoints.find_where(endpoint => endpoint.number == number) else fail Refusal.no_such_endpoint
+}
