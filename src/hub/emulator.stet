@@ -39,8 +39,16 @@ fn Slot.address(self) -> Address? {
 }
 
 pub type Hub { port_count: u8, slots: Map<u8, Slot> }
+  // No two devices share an address.
+  claim every port, slot in @slots {
+    every other_port, other in @slots {
+      port == other_port or slot.address() is none or slot.address() != other.address()
+    }
+  }
 
 pub fn Hub.new(layout: Layout) -> Hub {
+  claim every port: u8 { result.state(port) is :empty | :attached }
+
   var slots = Map<u8, Slot>()
   for device in layout.devices { slots[device.port] = Slot { device, stage: :attached } }
   Hub { port_count: layout.ports, slots }
@@ -63,8 +71,49 @@ pub fn Hub.address(self, port: u8) -> u8 {
   slot.address() else 0
 }
 
+pub spec fn Hub.is_in_use(self, address: u8) -> Bool {
+  any port: u8 { @address(port) == address }
+}
+
+pub spec fn Hub.is_configured(self, address: u8) -> Bool {
+  any port: u8 { @state(port) is :configured and @address(port) == address }
+}
+
 // A failure means that the hub stalls the message.
 pub fn Hub.handle(edit self, message: Message) -> Reply fails Refusal {
+  claim if message is :set_address(port, address) {
+    succeeds
+      == (old @state(port) is :default and 1 <= address <= 127 and not old @is_in_use(address))
+  }
+
+  claim if succeeds and message is :set_address(port, address) { @address(port) == address }
+
+  // Each state has one way in. So a port is only ever in `default` after its own reset.
+  claim every port: u8 {
+    @state(port) == old @state(port) or match @state(port) {
+      :empty | :attached => false
+      :reset => message == :reset(port)
+      :default => message == :end_reset(port) and old @state(port) is :reset
+      :addressed => message is :set_address(named, _) and named == port
+      :configured =>
+        message is :configure(named, _) and named == port and old @state(port) is :addressed
+    }
+  }
+
+  // A device only gets the address that its port was given.
+  claim every port: u8 {
+    @address(port) == old @address(port)
+      or message == :set_address(port, @address(port))
+      or (message == :reset(port) and @address(port) == 0)
+  }
+
+  claim if message is :read(address, _) | :write(address, _, _) {
+    old @is_configured(address) or fails
+  }
+
+  claim if fails { identical(self, old self) }
+  claim never panics
+
   match message {
     :count_ports => return :ports(@port_count)
     :get_status(port) => return @status(port)
@@ -145,6 +194,8 @@ fn Hub.configure(edit self, port: u8, number: u8) {
 }
 
 fn Hub.port_at(self, address: u8) -> u8? {
+  claim if result is some(port) { @address(port) == address }
+
   for port, slot in @slots {
     if slot.address() is some(held) and held == address { return port }
   }

@@ -96,3 +96,94 @@ test "a write reaches one endpoint of one device, and lasts until a reset" {
   expect reply_to(written + [:write(9, 1, [])]) fails :not_writable
   expect reply_to(written + configured(1, 9) + [:read(9, 2)]) == :data([0xbb])
 }
+
+// With so few values, generated steps often meet on one port or address.
+table TestPort | number: u8 {
+  first        | 1
+  second       | 2
+  vacant       | 3
+}
+
+table TestAddress | number: u8 {
+  zero            | 0
+  low             | 1
+  high            | 127
+  too_high        | 128
+}
+
+type Step =
+  | reset(TestPort)
+  | end_reset(TestPort)
+  | set_address(TestPort, TestAddress)
+  | configure(TestPort)
+  | read(TestAddress)
+  | enumerate(TestPort, TestAddress)
+
+fn Step.messages(self) -> List<Message> {
+  match self {
+    :reset(port) => [:reset(port.number)]
+    :end_reset(port) => [:end_reset(port.number)]
+    :set_address(port, address) => [:set_address(port.number, address.number)]
+    :configure(port) => [:configure(port.number, 1)]
+    :read(address) => [:read(address.number, 2)]
+    :enumerate(port, address) => configured(port.number, address.number)
+  }
+}
+
+// A probe on the bus, whose calls the tests can ask about.
+port Probe {
+  saw_reset(port: u8)
+  saw_address_accepted(port: u8)
+}
+
+test "a port's reset comes before its address is accepted" (steps: List<Step>) {
+  var hub = hub_after([])
+  for message in steps.flat_map(step => step.messages()) {
+    _ = hub.handle(message) catch _ { continue }
+    if message is :reset(port) { Probe.saw_reset(port) }
+    if message is :set_address(port, _) { Probe.saw_address_accepted(port) }
+  }
+
+  expect before Probe.saw_address_accepted(port) { Probe.saw_reset(port) called }
+}
+
+// The messages about a port that were accepted from its latest reset on.
+fn since_reset(accepted: [Message], port: u8) -> List<Message> {
+  start = accepted.find_last_where(message => message == :reset(port)) else return []
+  accepted[start..].filter(message => match message {
+    :reset(named) | :end_reset(named) | :set_address(named, _) | :configure(named, _) =>
+      named == port
+    else => false
+  })
+}
+
+// A model with no states, which judges a message by the ones that were accepted before it.
+fn should_accept(accepted: [Message], message: Message) -> Bool {
+  match message {
+    :reset(port) => port != 3
+    :end_reset(port) => since_reset(accepted, port).size == 1
+    :set_address(port, address) => since_reset(accepted, port).size == 2
+      and 1 <= address <= 127
+      and not has_holder(accepted, address, 3)
+    :configure(port, _) => since_reset(accepted, port).size >= 3
+    :read(address, _) => has_holder(accepted, address, 4)
+    else => panic("no step sends this")
+  }
+}
+
+// Whether some port was given the address, and has come at least this many steps from its reset.
+fn has_holder(accepted: [Message], address: u8, steps: Int) -> Bool {
+  TestPort.all.any(port => {
+    history = since_reset(accepted, port.number)
+    history.has(:set_address(port.number, address)) and history.size >= steps
+  })
+}
+
+test "the hub agrees with a model that only remembers messages" (steps: List<Step>) {
+  var hub = hub_after([]), accepted = List<Message>()
+  for message in steps.flat_map(step => step.messages()) {
+    reply = hub.handle(message) catch _ { Reply.stall }
+    expect (reply != :stall) == should_accept(accepted, message)
+    if reply != :stall { accepted.push(message) }
+  }
+}
