@@ -8,6 +8,7 @@ import codec
 
 pub const header_size = 3
 pub const max_payload_size = 1024
+pub const max_message_size = header_size + 2 + max_payload_size
 
 pub type Payload = List<u8> where it.size <= max_payload_size
 
