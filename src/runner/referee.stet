@@ -1,4 +1,6 @@
 // Passes one test's messages to its hub, and remembers the first that broke a rule.
+pub module
+
 import codec
 import hub/descriptors { Layout }
 import hub/emulator { Hub, Refusal }
