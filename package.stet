@@ -7,3 +7,6 @@ folder src/runner trusted
 // All that this program may access. If its code needs more, stet check says what to add.
 limits src/main.stet
   may read args
+  may edit $--transcripts, transcripts
+  may run anything
+  only src/runner/suite may use exec.any_program
