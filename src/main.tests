@@ -143,3 +143,12 @@ test "two runs can't share a folder of transcripts" {
     expect first.wait_for_exit(1m) == 0
   })
 }
+
+test "a burst of messages is answered over many turns, and none is lost" {
+  with_bench(() => {
+    burst = concat(List.filled(100, reset))
+    add_test("burst", [send(burst), :sleep(1s), send(burst), send(set_address)])
+    expect run_command("tests -d hub.json").stdout.starts_with("FAIL burst: message 201 ")
+    expect read_file("transcripts/burst.log")?.lines().size == 2 * 201 + 1
+  })
+}

@@ -14,7 +14,21 @@ import ./suite { Suite }
 
 pub data Plan { suite: Suite, layout: Layout, transcripts: Path, jobs: Size, timeout: Duration }
 
-type RunningTest { session: Session, transcript: io.File, transcript_error: Text? = none }
+// Every test's clock runs while the loop works for one of them. So a test that floods its hub gets
+// only this many answers before the others have had their turn.
+const messages_per_turn = 16
+
+const max_queued_reply_bytes = 64 << 10
+
+type RunningTest {
+  session: Session,
+  transcript: io.File,
+  transcript_error: Text? = none,
+  // Replies that there's no room for until the test reads its earlier ones.
+  unsent: List<u8> = [],
+  // It's set once the process has ended, but the messages that it left still have to take turns.
+  status: exec.ExitStatus? = none,
+}
 
 // A test's key is its position in the suite.
 type Bench {
@@ -27,12 +41,25 @@ type Bench {
 // Calls `report` once for each test, in the suite's order.
 pub fn run(take plan: Plan, report: fn(TestResult)) {
   board = Scoreboard(plan.suite.tests.size, plan.jobs)
-  var bench = Bench { plan, board, processes: Children<Size>.new(system.no_limit) }
+  var bench = Bench { plan, board, processes: Children<Size>.new(max_queued_reply_bytes) }
   while not bench.board.is_complete() {
-    while bench.board.start_next() is some(key) { bench.start(key) }
-    if not bench.processes.is_empty() { bench.processes.wait() }
+    // A start takes a while, so the running tests are served between one and the next.
+    if bench.board.start_next() is some(key) { bench.start(key) }
+    bench.wait()
     bench.handle_events()
+    bench.take_turns()
     while bench.board.report_next() is some(outcome) { report(outcome) }
+  }
+}
+
+// Waits for news of a test, or only looks for some if there's work to get back to.
+fn Bench.wait(edit self) {
+  if @processes.is_empty() { return }
+  if @board.can_start() or @running.any((_, running) => running.is_ready()) {
+    _ = tasks.yield_now()
+    tasks.limit_waits(0s, () => @processes.wait())
+  } else {
+    @processes.wait()
   }
 }
 
@@ -66,26 +93,31 @@ fn open_empty(path: Path) -> io.File {
 fn Bench.handle_events(edit self) {
   while @processes.next() is some(event) {
     match event {
-      :output(key, chunk) => @serve(key, chunk)
-      :exited(key, outcome) => @finish(key, outcome.status)
-      :error(_, _) | :writable(_) => {}
+      :output(key, chunk) => @running[key].session.receive(chunk)
+      :writable(key) => @running[key].send(key, edit @processes)
+      :exited(key, outcome) => {
+        @running[key].status = outcome.status
+        @running[key].unsent.clear()
+      }
+      :error(_, _) => panic("a test's errors go to a file")
     }
   }
 }
 
-fn Bench.serve(edit self, key: Size, chunk: [u8]) {
-  edit running = @running[key]
-  running.session.receive(chunk)
-  replies = running.session.serve(system.no_limit)
-  running.record(running.session.take_transcript())
-  _ = @processes.send(key, replies)
+fn Bench.take_turns(edit self) {
+  var ended = List<(Size, exec.ExitStatus)>()
+  for key, edit running in @running {
+    running.take_turn(key, edit @processes)
+    if running.status is some(status) and not running.session.has_backlog {
+      ended.push((key, status))
+    }
+  }
 
-  // A test that's waiting for a reply sees its input end, and so needn't wait for its timeout.
-  if running.session.is_garbled { @processes.close(key) }
+  for (key, status) in ended { @finish(key, status) }
 }
 
 fn Bench.finish(edit self, key: Size, status: exec.ExitStatus) {
-  var ended = @running.swap_remove(key) else panic("only a running test can exit")
+  var ended = @running.swap_remove(key) else panic("only a running test can end")
   ended.session.finish()
   ended.record(ended.session.take_transcript())
 
@@ -99,6 +131,28 @@ fn Bench.finish(edit self, key: Size, status: exec.ExitStatus) {
   ended.record("{outcome.line()}\n")
   outcome.transcript_error = ended.transcript_error
   @board.finish(key, outcome)
+}
+
+fn RunningTest.is_ready(self) -> Bool { @session.has_backlog and @unsent.is_empty() }
+
+fn RunningTest.take_turn(edit self, key: Size, edit processes: Children<Size>) {
+  if not @is_ready() { return }
+  @unsent = @session.serve(messages_per_turn)
+  @record(@session.take_transcript())
+  @send(key, edit processes)
+}
+
+fn RunningTest.send(edit self, key: Size, edit processes: Children<Size>) {
+  match processes.send(key, @unsent) {
+    :queued | :closed => @unsent.clear()
+    :full => {}
+  }
+
+  // A test that gets ahead of its hub blocks, rather than filling the bench's memory.
+  processes.pause(key, :output, @session.has_backlog or not @unsent.is_empty())
+
+  // A test that's waiting for a reply sees its input end, and so needn't wait for its timeout.
+  if @session.is_garbled and @unsent.is_empty() { processes.close(key) }
 }
 
 // Nothing is written after a failure, so a transcript may end early but never has a gap.
