@@ -4,10 +4,14 @@
 import cli
 import io
 import json
+import queue
+import sockets
 import system
+import tasks
 import unix { Process }
 import hub/descriptors
 import runner/bench { Plan }
+import runner/results { TestResult }
 import runner/suite
 
 // Runs a folder of host-stack tests, each against its own emulated hub.
@@ -70,18 +74,43 @@ fn run(options: Options) -> u8 {
     fail CannotRun { message: "another run is writing to {plan.transcripts.display()}" }
   }
 
-  var passed = 0, failed = 0
-  bench.run(plan, outcome => {
-    if outcome.has_passed() { passed += 1 } else { failed += 1 }
-    Console.print(outcome.line())
-  })
+  // If the output fails, the tests are canceled. A signal cancels the tests but not the printing.
+  test_count = plan.suite.tests.size
+  with Unprinted = queue.Queue<TestResult>.new(test_count) {
+    tasks.cancel_when(
+      () => tasks.uncanceled(forever, () => print_results(test_count)),
+      () => bench.run(plan, queue_result),
+    )
+  }
+}
 
-  Console.print("{passed} passed, {failed} failed")
+// Results wait in a queue, so that a slow reader, such as a pager, can't make tests time out.
+shared port Unprinted = queue.Queue<TestResult> { handle }
+
+fn unprinted(take request: queue.Request<TestResult>) -> queue.Response<TestResult> {
+  Unprinted.handle(request)
+}
+
+fn queue_result(outcome: TestResult) {
+  if not queue.try_put(unprinted, outcome) { panic("the queue has room for every result") }
+}
+
+// Returns the exit code.
+fn print_results(test_count: Size) -> u8 {
+  var passed = 0, failed = 0
+  for _ in 0..test_count {
+    :ok(outcome) = queue.pop(unprinted) else panic("nothing closes the queue or cancels this wait")
+    if outcome.has_passed() { passed += 1 } else { failed += 1 }
+    print_line(outcome.line())
+  }
+
+  print_line("{passed} passed, {failed} failed")
   if failed == 0 { 0 } else { 1 }
 }
 
-fn main() -> u8 {
-  options = cli.read<Options>("hubbench") catch e { return cli.report(e) }
+fn print_line(line: Str) { io.write_stdout("{line}\n") }
+
+fn run_or_explain(options: Options) -> u8 {
   run(options) catch failure {
     message = match failure {
       CannotRun(e) => e.message
@@ -90,4 +119,12 @@ fn main() -> u8 {
 
     io.report(2, "hubbench: {system.unquoted_line(message)}")
   }
+}
+
+fn main() -> u8 {
+  options = cli.read<Options>("hubbench") catch e { return cli.report(e) }
+  (exit_code, received) =
+    sockets.until_signal([:int, :term, :hup], 15s, () => run_or_explain(options))
+  if received is some(signal) { Signals.exit_with_signal(signal) }
+  exit_code
 }

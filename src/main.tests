@@ -152,3 +152,61 @@ test "a burst of messages is answered over many turns, and none is lost" {
     expect read_file("transcripts/burst.log")?.lines().size == 2 * 201 + 1
   })
 }
+
+test "after Ctrl-C every test still gets its result" {
+  with_bench(() => {
+    add_test("a_running", [send(reset), :sleep(1h)])
+    add_test("b_done", [])
+    add_test("c_running", [:sleep(1h)])
+    add_test("d_waiting", [])
+
+    process = start_command("tests -d hub.json -j 2")
+    wait(1s)
+    process.signal(:int)
+    expect process.wait_for_exit(1s) == 130
+    expect process.stdout().lines() == [
+      "FAIL a_running: it was interrupted",
+      "PASS b_done (0 messages)",
+      "FAIL c_running: it was interrupted",
+      "FAIL d_waiting: it wasn't run",
+      "1 passed, 3 failed",
+    ]
+
+    expect read_file("transcripts/a_running.log")
+      == "1 > reset port=1\n1 < ack\nFAIL a_running: it was interrupted\n"
+  })
+}
+
+test "a reader that goes away stops the run" {
+  with_bench(() => {
+    add_test("a", [:sleep(1s)])
+    add_test("b", [:sleep(1h)])
+    process = start_command("tests -d hub.json --timeout 2h")
+    process.close_output()
+    expect process.wait_for_exit(1m) == 2
+  })
+}
+
+test "whatever fails, each test gets one result, and a pass has its whole transcript" {
+  with_bench(() => {
+    add_test("a", [send(reset), :sleep(1s), send(end_reset)])
+    add_test("b", [send(set_address)])
+    add_test("c", [:sleep(1h)])
+
+    // A run that's killed can't report anything.
+    finished = simulate(except: [:crash, :power_loss], () => run_command("tests -d hub.json -j 2"))
+    if finished.exit_code == 2 {
+      // Either the run never began, or it says that its results couldn't be printed.
+      expect finished.stdout == "" or finished.stderr.starts_with("hubbench: standard output: ")
+      return
+    }
+
+    lines = finished.stdout.lines()
+    expect finished.exit_code == 1 and lines.size == 4
+    expect lines[1].starts_with("FAIL b: ") and lines[2].starts_with("FAIL c: ")
+    if not lines[0].starts_with("FAIL a: ") {
+      expect lines[0] == "PASS a (2 messages)"
+      expect read_file("transcripts/a.log")?.lines().size == 5
+    }
+  })
+}

@@ -69,3 +69,30 @@ PASS linked (0 messages)
 FAIL unbuilt: it couldn't be started: no such file or folder
 4 passed, 1 failed
 END
+
+# SIGTERM ends the tests and what they started, and each still gets its result.
+add_test signal/a 'sleep 60 & echo $! > sleeper.new; mv sleeper.new sleeper.pid; wait'
+add_test signal/b 'exit 0'
+"$PROGRAM" signal -d hub.json -j 1 --timeout 1m > out &
+bench=$!
+for _ in $(seq 200); do test -e sleeper.pid || sleep 0.1; done
+kill -TERM $bench
+code=0
+wait $bench || code=$?
+test $code = 143
+diff - out <<'END'
+FAIL a: it was interrupted
+FAIL b: it wasn't run
+0 passed, 2 failed
+END
+expect_gone sleeper.pid
+
+# The hubs go on answering while nobody reads the results, which here overfill the pipe.
+long_name=$(printf '%0200d' 0)
+for number in $(seq 400); do add_test "unread/$long_name$number" 'exit 0'; done
+add_test unread/last 'printf "\001\000\000"; head -c 4 > /dev/null; touch answered'
+"$PROGRAM" unread -d hub.json | {
+  for _ in $(seq 300); do test -e answered || sleep 0.1; done
+  test -e answered
+  test "$(tail -n 1)" = "401 passed, 0 failed"
+}

@@ -36,20 +36,37 @@ type Bench {
   board: Scoreboard,
   processes: Children<Size>,
   running: Map<Size, RunningTest> = Map(),
+  is_stopping: Bool = false,
 }
 
-// Calls `report` once for each test, in the suite's order.
+// Calls `report` once for each test, in the suite's order, even if the task is canceled. It mustn't
+// wait, since no hub answers meanwhile.
 pub fn run(take plan: Plan, report: fn(TestResult)) {
   board = Scoreboard(plan.suite.tests.size, plan.jobs)
   var bench = Bench { plan, board, processes: Children<Size>.new(max_queued_reply_bytes) }
-  while not bench.board.is_complete() {
-    // A start takes a while, so the running tests are served between one and the next.
-    if bench.board.start_next() is some(key) { bench.start(key) }
+  while not bench.board.is_complete() and not tasks.is_canceled() {
+    bench.round(report)
     bench.wait()
-    bench.handle_events()
-    bench.take_turns()
-    while bench.board.report_next() is some(outcome) { report(outcome) }
   }
+
+  // After a cancel, the same rounds collect the stopped tests, and pass over those that are left.
+  tasks.uncanceled(forever, () => {
+    bench.is_stopping = true
+    for key, _ in bench.running { bench.processes.stop(key) }
+    while not bench.board.is_complete() {
+      bench.round(report)
+      bench.wait()
+    }
+  })
+}
+
+fn Bench.round(edit self, report: fn(TestResult)) {
+  @handle_events()
+  @take_turns()
+
+  // A start takes a while, so the running tests are served between one and the next.
+  if @board.start_next() is some(key) { @start(key) }
+  while @board.report_next() is some(outcome) { report(outcome) }
 }
 
 // Waits for news of a test, or only looks for some if there's work to get back to.
@@ -65,6 +82,10 @@ fn Bench.wait(edit self) {
 
 fn Bench.start(edit self, key: Size) {
   name = @plan.suite.tests[key]
+  if @is_stopping {
+    return @board.finish(key, TestResult { name, ending: :not_run })
+  }
+
   transcript = open_empty("{@plan.transcripts}/{name}.log") catch e {
     return @board.finish(key, TestResult { name, ending: :not_run, transcript_error: "{e.reason}" })
   }
