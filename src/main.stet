@@ -31,7 +31,7 @@ Options is cli.Cli {
   timeout as "--timeout DURATION"
 }
 
-type Jobs = Size where it >= 1, "must be at least 1"
+type Jobs = Int where 1 <= it
 type Timeout = Duration where it > 0s, "must be more than 0s"
 
 // Why no test can be run.
@@ -62,7 +62,7 @@ fn make_plan(options: Options) -> Plan {
     fail CannotRun { message: "the transcripts can't go in the folder of tests" }
   }
 
-  jobs = options.jobs else Process.cpu_count()
+  jobs = min(options.jobs else Process.cpu_count(), found.tests.size)
   Plan { suite: found, layout, transcripts, jobs, timeout: options.timeout }
 }
 
