@@ -96,3 +96,7 @@ add_test unread/last 'printf "\001\000\000"; head -c 4 > /dev/null; touch answer
   test -e answered
   test "$(tail -n 1)" = "401 passed, 0 failed"
 }
+
+# With few files to spare, the tests wait their turn.
+for number in $(seq 40); do add_test "crowd/$number" 'sleep 0.2'; done
+(ulimit -n 100 && "$PROGRAM" crowd -d hub.json -j 40 > out)

@@ -6,6 +6,7 @@ import exec
 import io
 import system
 import tasks
+import unix { Process }
 import hub/descriptors { Layout }
 import ./results { Ending, TestResult }
 import ./scoreboard { Scoreboard }
@@ -19,6 +20,10 @@ pub data Plan { suite: Suite, layout: Layout, transcripts: Path, jobs: Size, tim
 const messages_per_turn = 16
 
 const max_queued_reply_bytes = 64 << 10
+
+// A running test takes about six: its pipes, its transcript, and handles on its processes.
+const files_per_test = 8
+const spare_files = 32
 
 type RunningTest {
   session: Session,
@@ -42,7 +47,7 @@ type Bench {
 // Calls `report` once for each test, in the suite's order, even if the task is canceled. It mustn't
 // wait, since no hub answers meanwhile.
 pub fn run(take plan: Plan, report: fn(TestResult)) {
-  board = Scoreboard(plan.suite.tests.size, plan.jobs)
+  board = Scoreboard(plan.suite.tests.size, jobs_that_fit(plan.jobs))
   var bench = Bench { plan, board, processes: Children<Size>.new(max_queued_reply_bytes) }
   while not bench.board.is_complete() and not tasks.is_canceled() {
     bench.round(report)
@@ -58,6 +63,13 @@ pub fn run(take plan: Plan, report: fn(TestResult)) {
       bench.wait()
     }
   })
+}
+
+// A test shouldn't fail to start just because the others have used up the bench's open files.
+fn jobs_that_fit(wanted: Size) -> Size {
+  :ok(max_files, _) = Process.resource_limit(:files) else return wanted
+  if max_files == unix.unlimited { return wanted }
+  min(wanted, max((max_files - spare_files) / files_per_test, 1))
 }
 
 fn Bench.round(edit self, report: fn(TestResult)) {
