@@ -48,6 +48,7 @@ pub fn Referee.answer(edit self, message: Message) -> Answer {
     old @hub.is_configured(address) or result.reply is :stall
   }
 
+  claim @expects_stall == (message is :expect_stall) and @message_count == old @message_count + 1
   claim if old @first_breach is none {
     (@first_breach is none) == ((result.reply is :stall) == old @expects_stall)
   }

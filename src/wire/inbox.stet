@@ -26,6 +26,14 @@ pub fn Inbox.next(edit self) -> Message? fails DecodeError {
     @unread() == old @unread()
   }
 
+  // A whole message is never left waiting or refused.
+  claim every whole: Message {
+    size_of_whole = bytes_of(whole).size
+    if size_of_whole <= old @unread().size and (old @unread())[..size_of_whole] == bytes_of(whole) {
+      succeeds and result == whole
+    }
+  }
+
   if @unread().size < header_size { return none }
   size = messages.read_header(@unread()).message_size
   if @unread().size < size { return none }
