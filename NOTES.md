@@ -17,3 +17,25 @@
 5. Every test binary gets exactly one result, and a timeout or a crash is a failure.
 6. A test that broke a rule never passes, and its result names the first message that did.
 7. Every message is in its test's transcript, and no test sees another's hub.
+
+## Other rules
+- Results are printed in the order of the tests' names, each as soon as those before it are known.
+- A test goes on after a stall. If it then crashes, times out or exits with an error, its line says
+  that too.
+- An `expect_stall` with no message after it fails the test.
+- A device stays in reset until the host ends that, and needs a new reset to change its address.
+- A reset or a `configure` puts the device's endpoints back as the file has them.
+- A file that isn't executable is skipped, with a line on standard error, and subfolders are
+  ignored. A link counts as what it leads to, and a broken one is a failed test. A folder with no
+  tests is an error.
+- A test gets no arguments, and runs in the bench's working folder, with its environment.
+- At its time limit a test is killed with no warning. Whatever a test started ends with it.
+- A test's input stays open until it exits, unless it has sent a malformed message.
+- A test that leaves too many replies unread is blocked until it reads them.
+- Fewer tests than `--jobs` run at once if the system's limit on open files wouldn't allow more.
+- After SIGINT, SIGTERM or SIGHUP, the tests that were running or waiting are reported as failed, and
+  the bench ends by that signal.
+- A transcript replaces the last one of its name, and only the time limit bounds its size. A test
+  whose transcript can't be written fails, as does one whose name leaves no room for ".stderr".
+- After a malformed message, the transcript shows up to 1,029 bytes from its start, and no more.
+- The transcripts can't go in the folder of tests, or in one that another run is using.
