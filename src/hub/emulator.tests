@@ -36,6 +36,41 @@ test "a device goes through the states in order" {
   }
 }
 
+fn verdict_on(messages: [Message]) -> Text {
+  _ = reply_to(messages) catch Refusal(refusal) { return refusal.name }
+  "ok"
+}
+
+// The verdicts when the device is attached, in reset, in default, addressed and configured.
+fn verdicts_by_state(message: Message) -> Text {
+  List.filled_by(5, steps => verdict_on(configured(1, 9)[..steps] + [message])).join(" ")
+}
+
+test verdicts_by_state {
+  :count_ports          => "ok ok ok ok ok"
+  :get_status(1)        => "ok ok ok ok ok"
+  :reset(1)             => "ok ok ok ok ok"
+  :end_reset(1)         => "not_in_reset ok not_in_reset not_in_reset not_in_reset"
+  :set_address(1, 10)   => "not_reset in_reset ok already_addressed already_addressed"
+  :get_descriptor(1, 0) => "not_reset in_reset ok ok ok"
+  :get_descriptor(1, 1) => "not_reset in_reset ok ok ok"
+  :configure(1, 1)      => "not_reset in_reset no_address ok ok"
+  :read(9, 2)           => "not_configured not_configured not_configured not_configured ok"
+  :write(9, 2, [])      => "not_configured not_configured not_configured not_configured ok"
+  :expect_stall         => "ok ok ok ok ok"
+}
+
+test "a message for a device says whether its port is empty or missing" {
+  (port, verdict) = each((u8(3), "empty_port"), (u8(0), "no_such_port"), (u8(4), "no_such_port"))
+  messages: [Message] = [
+    :end_reset(port),
+    :set_address(port, 9),
+    :get_descriptor(port, 0),
+    :configure(port, 1),
+  ]
+  for message in messages { expect verdict_on([message]) == verdict }
+}
+
 test "the hub knows its ports" {
   expect reply_to([:count_ports]) == :ports(3)
   expect reply_to([:get_status(3)]) == :status(:empty, 0)
@@ -95,6 +130,13 @@ test "a write reaches one endpoint of one device, and lasts until a reset" {
   expect reply_to(written + [:read(10, 2)]) == :data([0xcc])
   expect reply_to(written + [:write(9, 1, [])]) fails :not_writable
   expect reply_to(written + configured(1, 9) + [:read(9, 2)]) == :data([0xbb])
+}
+
+test "a configure puts the endpoints back, even if the configuration is the same" {
+  written = configured(1, 9) + configured(2, 10) + [:write(9, 2, [1]), :write(10, 2, [2])]
+  expect reply_to(written + [:configure(1, 1), :read(9, 2)]) == :data([0xbb])
+  expect reply_to(written + [:configure(1, 2), :configure(1, 1), :read(9, 2)]) == :data([0xbb])
+  expect reply_to(written + [:configure(1, 1), :read(10, 2)]) == :data([2])
 }
 
 // With so few values, generated steps often meet on one port or address.
