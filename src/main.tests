@@ -1,6 +1,7 @@
 // These tests run the real main on a simulated machine, with scripts in place of test binaries.
 import exec { Exec, Script, ScriptStep }
 import file_details
+import unix { SignalKind }
 import server/scenarios { CommandResult, read_file, run_command, start_command, wait, write_file }
 
 const devices = `{"ports": 1, "devices": [{"port": 1, "descriptor": "d1", "configurations": []}]}`
@@ -11,9 +12,9 @@ fn with_bench(scene: fn()) {
   scenarios.run(main, autostart: false, files: [("hub.json", devices)], scene)
 }
 
-fn add_test(name: Str, take steps: List<ScriptStep>, code: Int = 0) {
+fn add_test(name: Str, take steps: List<ScriptStep>, code: Int = 0, mode: u16 = 0o755) {
   write_file("tests/{name}", "")
-  file_details.chmod("tests/{name}", 0o755) catch e { panic("{e}") }
+  file_details.chmod("tests/{name}", mode) catch e { panic("{e}") }
   Exec.register("tests/{name}", Script { steps, code })
 }
 
@@ -22,6 +23,7 @@ fn send(bytes: [u8]) -> ScriptStep { :stdout(copy (bytes.utf8() else panic("they
 const reset: [u8] = [0x03, 0, 1, 1]
 const end_reset: [u8] = [0x04, 0, 1, 1]
 const set_address: [u8] = [0x05, 0, 2, 1, 5]
+const expect_stall: [u8] = [0x20, 0, 0]
 
 test "a passing test gets a line and a transcript" {
   with_bench(() => {
@@ -50,6 +52,8 @@ test "each way to fail gives one line, in the order of the names" {
     add_test("d_prints", [:stdout("hello"), :read_to_end])
     add_test("e_truncates", [send(reset), send(reset[..3])])
     add_test("f_passes", [])
+    add_test("g_only_expects", [send(expect_stall)])
+    add_test("h_expects_in_vain", [send(expect_stall), send(reset)])
 
     finished = run_command("tests -d hub.json")
     expect finished.exit_code == 1
@@ -61,7 +65,9 @@ test "each way to fail gives one line, in the order of the names" {
         "FAIL d_prints: message 1 (starting 68656c) has an unknown code",
         "FAIL e_truncates: message 2 (starting 030001) is truncated",
         "PASS f_passes (0 messages)",
-        "1 passed, 5 failed",
+        "FAIL g_only_expects: message 1 (expect_stall) has no message after it",
+        "FAIL h_expects_in_vain: message 2 (reset port=1) was accepted, but a stall was expected",
+        "1 passed, 7 failed",
       ]
   })
 }
@@ -88,6 +94,17 @@ test "a file that isn't executable is skipped aloud, and a subfolder silently" {
     expect run_command("tests -d hub.json") == CommandResult {
       stdout: "PASS good (0 messages)\n1 passed, 0 failed\n",
       stderr: "hubbench: skipping good.c, which isn't an executable file\n",
+    }
+  })
+}
+
+test "a file that anyone may execute gets a result, even if its name is hidden" {
+  with_bench(() => {
+    add_test("good", [])
+    add_test(".odd", [], code: 3, mode: each(0o700, 0o500, 0o100, 0o610, 0o601))
+    expect run_command("tests -d hub.json") == CommandResult {
+      exit_code: 1,
+      stdout: "FAIL .odd: it exited with code 3\nPASS good (0 messages)\n1 passed, 1 failed\n",
     }
   })
 }
@@ -153,7 +170,8 @@ test "a burst of messages is answered over many turns, and none is lost" {
   })
 }
 
-test "after Ctrl-C every test still gets its result" {
+test "after SIGHUP, SIGINT or SIGTERM every test still gets its result" {
+  (signal, exit_code) = each((SignalKind.hup, 129), (SignalKind.int, 130), (SignalKind.term, 143))
   with_bench(() => {
     add_test("a_running", [send(reset), :sleep(1h)])
     add_test("b_done", [])
@@ -162,8 +180,8 @@ test "after Ctrl-C every test still gets its result" {
 
     process = start_command("tests -d hub.json -j 2")
     wait(1s)
-    process.signal(:int)
-    expect process.wait_for_exit(1s) == 130
+    process.signal(signal)
+    expect process.wait_for_exit(1s) == exit_code
     expect process.stdout().lines() == [
       "FAIL a_running: it was interrupted",
       "PASS b_done (0 messages)",

@@ -70,22 +70,13 @@ FAIL unbuilt: it couldn't be started: no such file or folder
 4 passed, 1 failed
 END
 
-# SIGTERM ends the tests and what they started, and each still gets its result.
-add_test signal/a 'sleep 60 & echo $! > sleeper.new; mv sleeper.new sleeper.pid; wait'
-add_test signal/b 'exit 0'
-"$PROGRAM" signal -d hub.json -j 1 --timeout 1m > out &
-bench=$!
-for _ in $(seq 200); do test -e sleeper.pid || sleep 0.1; done
-kill -TERM $bench
-code=0
-wait $bench || code=$?
-test $code = 143
-diff - out <<'END'
-FAIL a: it was interrupted
-FAIL b: it wasn't run
-0 passed, 2 failed
+# A binary that only its owner may run is a test like any other.
+add_test private/fails 'exit 1'
+chmod 700 private/fails
+expect_run 1 private -d hub.json <<'END'
+FAIL fails: it exited with code 1
+0 passed, 1 failed
 END
-expect_gone sleeper.pid
 
 # The hubs go on answering while nobody reads the results, which here overfill the pipe.
 long_name=$(printf '%0200d' 0)

@@ -44,6 +44,16 @@ test "half a message gets no reply, and is truncated if the test ends there" {
   expect session.take_transcript() == "1 > malformed bytes=030001: it is truncated\n"
 }
 
+test "an expect_stall that comes last is a breach, whether or not it has been answered" {
+  var session = new_session()
+  session.receive(concat([reset, [0x20, 0, 0]]))
+  _ = session.serve(each(0..4))
+  expect session.referee.first_breach is none
+  session.finish()
+  expect session.referee.first_breach?.describe()
+    == "message 2 (expect_stall) has no message after it"
+}
+
 test "nothing after a malformed message is answered" {
   var session = new_session()
   session.receive(concat([reset, [0x03, 0, 2], reset]))
