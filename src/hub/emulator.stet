@@ -3,7 +3,7 @@ pub module
 
 import wire/messages { Message, Payload }
 import wire/replies { PortState, Reply }
-import ./descriptors { Device, Endpoint, Layout }
+import ./descriptors { Configuration, Device, Endpoint, Hex, Layout }
 
 type Address = u8 where 1 <= it <= 127
 
@@ -38,7 +38,7 @@ fn Slot.address(self) -> Address? {
   }
 }
 
-pub type Hub { port_count: u8, slots: Map<u8, Slot> }
+pub type Hub { pub readonly port_count: u8, slots: Map<u8, Slot> }
   // No two devices share an address.
   claim every port, slot in @slots {
     every other_port, other in @slots {
@@ -48,6 +48,13 @@ pub type Hub { port_count: u8, slots: Map<u8, Slot> }
 
 pub fn Hub.new(layout: Layout) -> Hub {
   claim every port: u8 { result.state(port) is :empty | :attached }
+
+  // It has the layout's ports and devices, and no others.
+  claim result.port_count == layout.ports
+  claim every device in layout.devices { result.device(device.port) == device }
+  claim every port: u8 {
+    result.state(port) is :empty or any device in layout.devices { device.port == port }
+  }
 
   var slots = Map<u8, Slot>()
   for device in layout.devices { slots[device.port] = Slot { device, stage: :attached } }
@@ -79,8 +86,100 @@ pub spec fn Hub.is_configured(self, address: u8) -> Bool {
   any port: u8 { @state(port) is :configured and @address(port) == address }
 }
 
+pub spec fn Hub.device(self, port: u8) -> Device? { @slots.get(port)?.device }
+
+// One of the configurations that the file gives the port's device.
+pub spec fn Hub.configuration(self, port: u8, number: u8) -> Configuration? {
+  (try @device(port)).configurations.get(number - 1)
+}
+
+// One of the endpoints that the port's device has now.
+pub spec fn Hub.endpoint(self, port: u8, number: u8) -> Endpoint? {
+  :configured(_, endpoints) = (try @slots.get(port)).stage else return none
+  numbered(endpoints, number)
+}
+
+pub spec fn numbered(endpoints: [Endpoint], number: u8) -> Endpoint? {
+  endpoints[try endpoints.find_where(endpoint => endpoint.number == number)]
+}
+
+// Whether README.md's table of messages lets the hub carry this one out.
+pub spec fn Hub.allows(self, message: Message) -> Bool {
+  match message {
+    :count_ports | :expect_stall => true
+    :get_status(port) => 1 <= port <= @port_count
+    :reset(port) => @state(port) is not :empty
+    :end_reset(port) => @state(port) is :reset
+    :set_address(port, address) =>
+      @state(port) is :default and 1 <= address <= 127 and not @is_in_use(address)
+    :get_descriptor(port, index) => @state(port) is :default | :addressed | :configured
+      and (index == 0 or @configuration(port, index) is not none)
+    :configure(port, number) =>
+      @state(port) is :addressed | :configured and @configuration(port, number) is not none
+    :read(address, number) => any port: u8 {
+      @address(port) == address and @endpoint(port, number) is not none
+    }
+    :write(address, number, _) => any port: u8 {
+      @address(port) == address and @endpoint(port, number)?.writable == true
+    }
+  }
+}
+
+// Whether this is the table's reply to a message that it allows.
+pub spec fn Hub.replies_with(self, message: Message, reply: Reply) -> Bool {
+  match message {
+    :count_ports => reply == :ports(@port_count)
+    :get_status(port) => reply == :status(@state(port), @address(port))
+    :get_descriptor(port, 0) => reply is :data(bytes) and @device(port)?.descriptor.bytes == bytes
+    :get_descriptor(port, index) =>
+      reply is :data(bytes) and @configuration(port, index)?.descriptor.bytes == bytes
+    :read(address, number) => reply is :data(bytes) and every port: u8 {
+      if @address(port) == address { @endpoint(port, number)?.data.bytes == bytes }
+    }
+    :reset(_)
+      | :end_reset(_)
+      | :set_address(_, _)
+      | :configure(_, _)
+      | :write(_, _, _)
+      | :expect_stall => reply is :ack
+  }
+}
+
 // A failure means that the hub stalls the message.
 pub fn Hub.handle(edit self, message: Message) -> Reply fails Refusal {
+  claim succeeds == old @allows(message)
+  claim if succeeds { (old self).replies_with(message, result) }
+
+  // A message that's accepted has its effect.
+  claim if succeeds {
+    match message {
+      :reset(port) => @state(port) is :reset and @address(port) == 0
+      :end_reset(port) => @state(port) is :default
+      :set_address(port, _) => @state(port) is :addressed
+      :configure(port, _) => @state(port) is :configured
+      else => true
+    }
+  }
+
+  // An endpoint is as the file has it after each configure, and only a write to it changes that.
+  claim if succeeds {
+    every port: u8 {
+      every number: u8 {
+        before = old @endpoint(port, number)
+        @endpoint(port, number) == match message {
+          :reset(named) if named == port => none
+          :configure(named, chosen) if named == port =>
+            numbered(@configuration(port, chosen)?.endpoints else [], number)
+          :write(address, named, bytes) if address == @address(port) and named == number =>
+            before.map(endpoint => Endpoint { ..endpoint, data: Hex { bytes } })
+          else => before
+        }
+      }
+    }
+  }
+
+  claim @port_count == old @port_count and every port: u8 { @device(port) == old @device(port) }
+
   claim if message is :set_address(port, address) {
     succeeds
       == (old @state(port) is :default and 1 <= address <= 127 and not old @is_in_use(address))
