@@ -1,12 +1,16 @@
 // Cuts a stream into messages. Its bytes arrive in chunks that may end anywhere.
 pub module
 
-import ./messages { DecodeError, Message, bytes_of, header_size }
+import ./messages { DecodeError, Message, bytes_of, header_size, is_hopeless }
 
 // The bytes before `start` belong to messages that have been taken.
 pub type Inbox { bytes: List<u8>, start: Size } where start <= bytes.size
 
-pub fn Inbox.new() -> Inbox { Inbox { bytes: [], start: 0 } }
+pub fn Inbox.new() -> Inbox {
+  claim result.unread() == []
+
+  Inbox { bytes: [], start: 0 }
+}
 
 pub fn Inbox.unread(self) -> [u8] { @bytes[@start..] }
 
@@ -34,6 +38,9 @@ pub fn Inbox.next(edit self) -> Message? fails DecodeError {
     }
   }
 
+  // Nor is a message refused because the rest of it is still on its way.
+  claim if fails { is_hopeless(@unread()) }
+
   if @unread().size < header_size { return none }
   size = messages.read_header(@unread()).message_size
   if @unread().size < size { return none }
@@ -44,7 +51,7 @@ pub fn Inbox.next(edit self) -> Message? fails DecodeError {
 
 // Call this when the stream has ended and `next` has returned none.
 pub fn Inbox.finish(self) fails DecodeError {
-  claim fails == (@unread().size > 0)
+  claim if @unread().size > 0 { fails DecodeError.truncated } else { succeeds }
 
   if not @unread().is_empty() { fail DecodeError.truncated }
 }

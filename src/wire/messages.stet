@@ -63,6 +63,13 @@ pub spec fn bytes_of(message: Message) -> [u8] {
   }
 }
 
+// Whether the bytes don't begin with a message, and wouldn't whatever came after them.
+pub spec fn is_hopeless(bytes: [u8]) -> Bool {
+  every message: Message {
+    not bytes.is_prefix_of(bytes_of(message)) and not bytes_of(message).is_prefix_of(bytes)
+  }
+}
+
 internal data Header { kind: Kind, message_size: Size }
 
 internal fn read_header(bytes: [u8]) -> Header {

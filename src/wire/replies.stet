@@ -14,7 +14,31 @@ pub type Reply =
   | ports(count: u8)
   | status(state: PortState, address: u8)  // The address is 0 if the device has none.
 
+// The bytes that stand for a reply, as README.md gives them.
+pub spec fn bytes_of(reply: Reply) -> [u8] {
+  match reply {
+    :ack => [0x80, 0, 0]
+    :stall => [0x81, 0, 0]
+    :data(payload) => [0x82, u8(payload.size / 256), u8(payload.size % 256)] + payload
+    :ports(count) => [0x83, 0, 1, count]
+    :status(state, address) => [0x84, 0, 2, number_of(state), address]
+  }
+}
+
+spec fn number_of(state: PortState) -> u8 {
+  match state {
+    :empty => 0
+    :attached => 1
+    :reset => 2
+    :default => 3
+    :addressed => 4
+    :configured => 5
+  }
+}
+
 pub fn Reply.encode(self) -> List<u8> {
+  claim result == bytes_of(self)
+
   // A stall carries nothing, and nothing else looks like one.
   claim (self is :stall) == (result == [0x81, 0, 0])
 
