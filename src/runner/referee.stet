@@ -30,20 +30,84 @@ pub fn Breach.describe(self) -> Text {
 
 pub data Answer { reply: Reply, refusal: Refusal? }
 
+// Whether the message at this position comes just after an `expect_stall`.
+pub spec fn is_announced(heard: [Message], at: Int) -> Bool { heard.get(at - 1) == :expect_stall }
+
+// Whether each of the first `count` messages was stalled just if that was announced.
+pub spec fn stalls_as_announced(heard: [Message], replies: [Reply], count: Int) -> Bool {
+  every at in 0..count { (replies.get(at) == :stall) == is_announced(heard, at) }
+}
+
+// Whether the breach tells the truth about its message, and no earlier one broke a rule.
+spec fn is_first_breach(breach: Breach, heard: [Message], replies: [Reply]) -> Bool {
+  at = breach.number - 1
+  stalls_as_announced(heard, replies, at) and match breach.offense {
+    :stalled(message, _) =>
+      heard.get(at) == message and replies.get(at) == :stall and not is_announced(heard, at)
+    :not_stalled(message) =>
+      heard.get(at) == message and replies.get(at) != :stall and is_announced(heard, at)
+    :stall_never_came =>
+      heard.get(at) == :expect_stall and stalls_as_announced(heard, replies, at + 1)
+    :malformed(_, _) => 0 <= at <= heard.size
+  }
+}
+
 pub type Referee {
   hub: Hub,
   expects_stall: Bool = false,
   pub readonly message_count: Int = 0,
   pub readonly first_breach: Breach? = none,
+  // Every message so far, and the reply that it got.
+  pub readonly heard: ProofOnly<List<Message>> = proof_only([]),
+  pub readonly replies: ProofOnly<List<Reply>> = proof_only([]),
 }
+  claim @replies.size == @heard.size and @expects_stall == is_announced(@heard, @heard.size)
+  claim match @first_breach {
+    none => @message_count == @heard.size and stalls_as_announced(@heard, @replies, @heard.size)
+    some(breach) => is_first_breach(breach, @heard, @replies)
+  }
+
+  // No address was ever accepted for a port that the test hadn't reset.
+  claim every port: u8 {
+    @hub.state(port) is :empty | :attached or @heard.has(:reset(port))
+  }
+  claim every at, message in @heard {
+    if message is :set_address(port, _) and @replies.get(at) != :stall {
+      @heard[..at].has(:reset(port))
+    }
+  }
+
+  // The hub only changes when it hears a message.
+  claim every method { @heard.size > old @heard.size or identical(@hub, old @hub) }
+
   // Nothing that a test does later replaces its first breach, or clears it.
   claim every method {
     old @first_breach is none or @first_breach == old @first_breach
   }
 
-pub fn Referee.new(layout: Layout) -> Referee { Referee { hub: Hub(layout) } }
+pub fn Referee.new(layout: Layout) -> Referee {
+  claim identical(result.hub, Hub(layout)) and result.heard == [] and result.first_breach is none
+
+  Referee { hub: Hub(layout) }
+}
+
+// Only claims use this, since they can't call `handle` themselves.
+fn hub_after(take hub: Hub, message: Message) -> Hub {
+  _ = hub.handle(message) catch _ { Reply.stall }
+  hub
+}
 
 pub fn Referee.answer(edit self, message: Message) -> Answer {
+  claim @heard == old @heard + [message] and @replies == old @replies + [result.reply]
+
+  // The message goes to the hub once, and the reply is the hub's.
+  claim identical(@hub, hub_after(old @hub, message))
+  claim if old @hub.allows(message) {
+    (old @hub).replies_with(message, result.reply)
+  } else {
+    result.reply is :stall
+  }
+
   claim if message is :read(address, _) | :write(address, _, _) {
     old @hub.is_configured(address) or result.reply is :stall
   }
@@ -59,28 +123,48 @@ pub fn Referee.answer(edit self, message: Message) -> Answer {
 
   @message_count += 1
   was_stall_expected = replace(edit @expects_stall, message is :expect_stall)
+  @heard = proof_only(@heard + [message])
   reply = @hub.handle(message) catch refusal {
-    if not was_stall_expected { @blame(:stalled(message, refusal)) }
+    @replies = proof_only(@replies + [Reply.stall])
+    if not was_stall_expected {
+      blame(edit @first_breach, @message_count, :stalled(message, refusal))
+    }
+
     return Answer { reply: :stall, refusal }
   }
 
-  if was_stall_expected { @blame(:not_stalled(message)) }
+  @replies = proof_only(@replies + [reply])
+  if was_stall_expected {
+    blame(edit @first_breach, @message_count, :not_stalled(message))
+  }
+
   Answer { reply, refusal: none }
 }
 
 // Counts bytes that couldn't be decoded as the next message. `expect_stall` doesn't excuse them.
 pub fn Referee.reject(edit self, bytes: [u8], error: DecodeError) {
   claim @first_breach is not none
+  claim if old @first_breach is none {
+    @first_breach is some(breach)
+      and breach.number == @heard.size + 1
+      and breach.offense is :malformed(_, named)
+      and named == error
+  }
 
   @message_count += 1
-  @blame(:malformed(copy bytes.first_items(messages.header_size), error))
+  header = copy bytes.first_items(messages.header_size)
+  blame(edit @first_breach, @message_count, :malformed(header, error))
 }
 
 // Call this when the test will send no more.
 pub fn Referee.finish(edit self) {
-  if @expects_stall { @blame(:stall_never_came) }
+  claim if old @first_breach is none {
+    (@first_breach is none) == not is_announced(@heard, @heard.size)
+  }
+
+  if @expects_stall { blame(edit @first_breach, @message_count, :stall_never_came) }
 }
 
-fn Referee.blame(edit self, take offense: Offense) {
-  if @first_breach is none { @first_breach = Breach { number: @message_count, offense } }
+fn blame(edit first_breach: Breach?, number: Int, take offense: Offense) {
+  if first_breach is none { first_breach = Breach { number, offense } }
 }
