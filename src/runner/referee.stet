@@ -31,10 +31,10 @@ pub fn Breach.describe(self) -> Text {
 pub data Answer { reply: Reply, refusal: Refusal? }
 
 // Whether the message at this position comes just after an `expect_stall`.
-pub spec fn is_announced(heard: [Message], at: Int) -> Bool { heard.get(at - 1) == :expect_stall }
+spec fn is_announced(heard: [Message], at: Int) -> Bool { heard.get(at - 1) == :expect_stall }
 
 // Whether each of the first `count` messages was stalled just if that was announced.
-pub spec fn stalls_as_announced(heard: [Message], replies: [Reply], count: Int) -> Bool {
+spec fn stalls_as_announced(heard: [Message], replies: [Reply], count: Int) -> Bool {
   every at in 0..count { (replies.get(at) == :stall) == is_announced(heard, at) }
 }
 
@@ -84,6 +84,13 @@ pub type Referee {
   claim every method {
     old @first_breach is none or @first_breach == old @first_breach
   }
+
+// Whether the messages so far were stalled just where that was announced.
+pub spec fn Referee.has_kept_rules(self) -> Bool {
+  stalls_as_announced(@heard, @replies, @heard.size)
+}
+
+pub spec fn Referee.is_owed_stall(self) -> Bool { @heard.last() == :expect_stall }
 
 pub fn Referee.new(layout: Layout) -> Referee {
   claim identical(result.hub, Hub(layout)) and result.heard == [] and result.first_breach is none
@@ -158,9 +165,7 @@ pub fn Referee.reject(edit self, bytes: [u8], error: DecodeError) {
 
 // Call this when the test will send no more.
 pub fn Referee.finish(edit self) {
-  claim if old @first_breach is none {
-    (@first_breach is none) == not is_announced(@heard, @heard.size)
-  }
+  claim if old @first_breach is none { (@first_breach is none) == not @is_owed_stall() }
 
   if @expects_stall { blame(edit @first_breach, @message_count, :stall_never_came) }
 }

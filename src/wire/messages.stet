@@ -63,6 +63,13 @@ pub spec fn bytes_of(message: Message) -> [u8] {
   }
 }
 
+// The bytes of these messages, one after another.
+pub spec fn stream_of(sent: [Message]) -> [u8] { sent.flat_map(message => bytes_of(message)) }
+
+pub spec fn starts_with_message(bytes: [u8]) -> Bool {
+  any message: Message { bytes_of(message).is_prefix_of(bytes) }
+}
+
 // Whether the bytes don't begin with a message, and wouldn't whatever came after them.
 pub spec fn is_hopeless(bytes: [u8]) -> Bool {
   every message: Message {

@@ -25,6 +25,9 @@ pub spec fn bytes_of(reply: Reply) -> [u8] {
   }
 }
 
+// The bytes of these replies, one after another.
+pub spec fn stream_of(replies: [Reply]) -> [u8] { replies.flat_map(reply => bytes_of(reply)) }
+
 spec fn number_of(state: PortState) -> u8 {
   match state {
     :empty => 0
