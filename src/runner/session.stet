@@ -2,7 +2,7 @@
 import codec
 import hub/descriptors { Layout }
 import wire/inbox { Inbox }
-import wire/messages { DecodeError, is_hopeless, starts_with_message, stream_of }
+import wire/messages { DecodeError, Message, bytes_of, is_hopeless, starts_with_message, stream_of }
 import wire/replies { Reply }
 import ./referee { Referee }
 
@@ -94,6 +94,27 @@ pub fn Session.finish(edit self) {
   claim if old @referee.first_breach is none {
     (@referee.first_breach is none)
       == (not @is_garbled and @referee.has_kept_rules() and not @referee.is_owed_stall())
+  }
+
+  // Bytes that are whole messages are heard as just those messages, and aren't called malformed.
+  claim every sent: List<Message> {
+    if @received == stream_of(sent) { @referee.heard == sent and not @is_garbled }
+  } by {
+    messages.stream_has_one_reading(sent, [], @referee.heard, @inbox.unread())
+  }
+
+  // Bytes that end in part of a message are a breach, and that part isn't heard.
+  claim every sent: List<Message> {
+    every last: Message {
+      every size in 1..bytes_of(last).size {
+        if @received == stream_of(sent) + bytes_of(last)[..size] {
+          @referee.first_breach is not none and @referee.heard == sent
+        }
+      }
+    }
+  } by {
+    messages.truncated_message_starts_with_none(last, size)
+    messages.stream_has_one_reading(sent, bytes_of(last)[..size], @referee.heard, @inbox.unread())
   }
 
   loop {

@@ -132,6 +132,41 @@ pub proof fn overlong_message_is_refused(message: Message, bytes: [u8]) {
   claim decode(bytes) fails DecodeError.overlong
 }
 
+// There's only one way to cut bytes into whole messages and a rest that doesn't start with one.
+pub proof fn stream_has_one_reading(sent: [Message], rest: [u8], heard: [Message], unread: [u8]) {
+  require stream_of(sent) + rest == stream_of(heard) + unread
+  require not starts_with_message(rest) and not starts_with_message(unread)
+
+  claim sent == heard and rest == unread
+  decreases sent.size
+
+  if sent.size > 0 { first_message_comes_first(sent, rest) }
+  if heard.size > 0 { first_message_comes_first(heard, unread) }
+  if sent.size > 0 and heard.size > 0 {
+    bytes_start_with_one_message(sent[0], heard[0], stream_of(sent) + rest)
+    stream_has_one_reading(sent[1..], rest, heard[1..], unread)
+  }
+}
+
+proof fn first_message_comes_first(sent: [Message], rest: [u8]) {
+  require sent.size > 0
+
+  claim stream_of(sent) + rest == bytes_of(sent[0]) + (stream_of(sent[1..]) + rest)
+  claim bytes_of(sent[0]).is_prefix_of(stream_of(sent) + rest)
+}
+
+proof fn bytes_start_with_one_message(first: Message, second: Message, bytes: [u8]) {
+  require bytes_of(first).is_prefix_of(bytes) and bytes_of(second).is_prefix_of(bytes)
+
+  claim first == second
+}
+
+pub proof fn truncated_message_starts_with_none(message: Message, size: Int) {
+  require 0 <= size < bytes_of(message).size
+
+  claim not starts_with_message(bytes_of(message)[..size])
+}
+
 // The message as a transcript or a result shows it.
 pub fn Message.describe(self) -> Text {
   match self {
