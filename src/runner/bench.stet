@@ -8,6 +8,7 @@ import system
 import tasks
 import unix { Process }
 import hub/descriptors { Layout }
+import wire/replies { stream_of }
 import ./results { Ending, TestResult }
 import ./scoreboard { Scoreboard }
 import ./session { Session }
@@ -43,26 +44,43 @@ type Bench {
   running: Map<Size, RunningTest> = Map(),
   is_stopping: Bool = false,
 }
+  claim @board.slots.size == @plan.suite.tests.size
+  claim every key, slot in @board.slots {
+    if slot is :done(outcome) { @plan.suite.tests.get(key) == outcome.name }
+  }
 
 // Calls `report` once for each test, in the suite's order, even if the task is canceled. It mustn't
 // wait, since no hub answers meanwhile.
 pub fn run(take plan: Plan, report: fn(TestResult)) {
+  claim deliver.calls.size == old plan.suite.tests.size
+  claim before deliver(outcome, _) {
+    (old plan).suite.tests.get(deliver.calls.size) == outcome.name
+  }
+
   board = Scoreboard(plan.suite.tests.size, jobs_that_fit(plan.jobs))
   var bench = Bench { plan, board, processes: Children<Size>.new(max_queued_reply_bytes) }
   while not bench.board.is_complete() and not tasks.is_canceled() {
+    invariant deliver.calls.size == bench.board.reported
+      and bench.plan.suite.tests == old plan.suite.tests
+
     bench.round(report)
     bench.wait()
   }
 
-  // After a cancel, the same rounds collect the stopped tests, and pass over those that are left.
-  tasks.uncanceled(forever, () => {
-    bench.is_stopping = true
-    for key, _ in bench.running { bench.processes.stop(key) }
-    while not bench.board.is_complete() {
-      bench.round(report)
-      bench.wait()
-    }
-  })
+  tasks.uncanceled(forever, () => bench.wind_down(report))
+}
+
+// After a cancel, the same rounds collect the stopped tests, and pass over those that are left.
+fn Bench.wind_down(edit self, report: fn(TestResult)) {
+  @is_stopping = true
+  for key, _ in @running { @processes.stop(key) }
+  while not @board.is_complete() {
+    invariant @board.reported == old @board.reported + deliver.calls.size
+      and @plan.suite.tests == old @plan.suite.tests
+
+    @round(report)
+    @wait()
+  }
 }
 
 // A test shouldn't fail to start just because the others have used up the bench's open files.
@@ -73,13 +91,27 @@ fn jobs_that_fit(wanted: Size) -> Size {
 }
 
 fn Bench.round(edit self, report: fn(TestResult)) {
+  claim @board.reported == old @board.reported + deliver.calls.size
+  claim before deliver(outcome, _) {
+    (old self).plan.suite.tests.get(old @board.reported + deliver.calls.size) == outcome.name
+  }
+
+  claim @plan.suite.tests == old @plan.suite.tests
+
   @handle_events()
   @take_turns()
 
   // A start takes a while, so the running tests are served between one and the next.
   if @board.start_next() is some(key) { @start(key) }
-  while @board.report_next() is some(outcome) { report(outcome) }
+  while @board.report_next() is some(outcome) {
+    invariant @board.reported == old @board.reported + deliver.calls.size
+
+    deliver(outcome, report)
+  }
 }
+
+// A claim can count the calls of a function, but not those of a parameter.
+fn deliver(outcome: TestResult, report: fn(TestResult)) { report(outcome) }
 
 // Waits for news of a test, or only looks for some if there's work to get back to.
 fn Bench.wait(edit self) {
@@ -150,6 +182,14 @@ fn Bench.take_turns(edit self) {
 }
 
 fn Bench.finish(edit self, key: Size, status: exec.ExitStatus) {
+  // The result has the test's own ending, and the breach that its session has once it's finished.
+  claim @board.slots[key] is :done(kept) and kept.ending == :ran(status)
+  claim any Session.finish(finished) returned _ {
+    finished.received == old @running[key].session.received
+      and @board.slots[key] is :done(kept)
+      and kept.breach == finished.referee.first_breach
+  }
+
   var ended = @running.swap_remove(key) else panic("only a running test can end")
   ended.session.finish()
   ended.record(ended.session.take_transcript())
@@ -169,6 +209,18 @@ fn Bench.finish(edit self, key: Size, status: exec.ExitStatus) {
 fn RunningTest.is_ready(self) -> Bool { @session.has_backlog and @unsent.is_empty() }
 
 fn RunningTest.take_turn(edit self, key: Size, edit processes: Children<Size>) {
+  // What's offered to the test is the replies of this turn, and those of the last aren't dropped.
+  claim every Children<Size>.send(_, to, bytes) returned _ {
+    to == key
+      and stream_of(@session.referee.replies) == stream_of(old @session.referee.replies) + bytes
+  }
+
+  claim if old @is_ready() {
+    Children<Size>.send.calls.size == 1
+  } else {
+    identical(self, old self)
+  }
+
   if not @is_ready() { return }
   @unsent = @session.serve(messages_per_turn)
   @record(@session.take_transcript())
@@ -176,6 +228,12 @@ fn RunningTest.take_turn(edit self, key: Size, edit processes: Children<Size>) {
 }
 
 fn RunningTest.send(edit self, key: Size, edit processes: Children<Size>) {
+  // The replies are kept if there's no room for them, and otherwise never sent again.
+  claim Children<Size>.send.calls.size == 1
+  claim every Children<Size>.send(_, to, bytes) returned answer {
+    to == key and bytes == old @unsent and @unsent == if answer is :full { bytes } else { [] }
+  }
+
   match processes.send(key, @unsent) {
     :queued | :closed => @unsent.clear()
     :full => {}
