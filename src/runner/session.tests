@@ -27,6 +27,46 @@ test "each message gets a reply, and both go in the transcript" {
   expect session.take_transcript() == ""
 }
 
+test "every kind of message is in the transcript, even after a breach" {
+  var session = new_session()
+  session.receive(concat([
+    [0x04, 0, 1, 1],
+    [0x01, 0, 0],
+    reset,
+    [0x06, 0, 2, 1, 0],
+    [0x04, 0, 1, 1],
+    [0x05, 0, 2, 1, 9],
+    [0x02, 0, 1, 1],
+    [0x20, 0, 0],
+    [0x07, 0, 2, 1, 3],
+    [0x11, 0, 4, 9, 2, 254, 10],
+  ]))
+
+  session.finish()
+  expect session.take_transcript().lines() == [
+    "1 > end_reset port=1",
+    "1 < stall: the port isn't in reset",
+    "2 > count_ports",
+    "2 < ports count=1",
+    "3 > reset port=1",
+    "3 < ack",
+    "4 > get_descriptor port=1 index=0",
+    "4 < stall: the port is still in reset",
+    "5 > end_reset port=1",
+    "5 < ack",
+    "6 > set_address port=1 address=9",
+    "6 < ack",
+    "7 > get_status port=1",
+    "7 < status state=addressed address=9",
+    "8 > expect_stall",
+    "8 < ack",
+    "9 > configure port=1 configuration=3",
+    "9 < stall: the device has no such configuration",
+    "10 > write address=9 endpoint=2 payload=fe0a",
+    "10 < stall: the address isn't configured",
+  ]
+}
+
 test "a backlog is answered a part at a time, and what's left is judged at the end" {
   var session = new_session()
   session.receive(concat([reset, reset, reset, [0x10, 0, 2, 5, 1]]))
@@ -65,6 +105,29 @@ test "nothing after a malformed message is answered" {
     == ["2 > malformed bytes=03000203000101: it is overlong"]
 }
 
+test "a malformed message's breach says what's wrong with it, even if a stall was announced" {
+  (bytes, problem) = each(
+    ("\u{3}\u{0}\u{2}", "(starting 030002) is overlong"),
+    ("\u{3}\u{0}\u{0}", "(starting 030000) is truncated"),
+    ("\u{3}", "(starting 03) is truncated"),
+    ("hello", "(starting 68656c) has an unknown code"),
+  )
+
+  var session = new_session()
+  session.receive(concat([[0x20, 0, 0], bytes]))
+  session.finish()
+  expect session.referee.first_breach?.describe() == "message 2 {problem}"
+}
+
+test "the transcript shows up to 1,029 bytes of a malformed message" {
+  (sent, shown) = each((1028, 1028), (1029, 1029), (1030, 1029))
+  var session = new_session()
+  session.receive(List.filled(sent, u8(0xee)))
+  session.finish()
+  expect session.take_transcript()
+    == "1 > malformed bytes={"ee".repeat(shown)}: it has an unknown code\n"
+}
+
 // Mostly small numbers, so that the bytes often make messages.
 type SmallByte = u8 where it <= 7
 
@@ -81,4 +144,48 @@ test "how the bytes arrive changes nothing" (bytes: List<SmallByte>, resets: Sma
   pieces.finish()
   expect pieces.referee.message_count == whole.referee.message_count
   expect pieces.referee.first_breach == whole.referee.first_breach
+}
+
+// It's written from README.md, apart from the code's own `bytes_of`, which only proofs can call.
+fn encode(message: Message) -> List<u8> {
+  (code, body): (u8, List<u8>) = match message {
+    :count_ports => (0x01, [])
+    :get_status(port) => (0x02, [port])
+    :reset(port) => (0x03, [port])
+    :end_reset(port) => (0x04, [port])
+    :set_address(port, address) => (0x05, [port, address])
+    :get_descriptor(port, index) => (0x06, [port, index])
+    :configure(port, configuration) => (0x07, [port, configuration])
+    :read(address, endpoint) => (0x10, [address, endpoint])
+    :write(address, endpoint, payload) => (0x11, concat([[address, endpoint], payload]))
+    :expect_stall => (0x20, [])
+  }
+
+  concat([[code], u16(body.size).be_bytes(), body])
+}
+
+test "each message and its reply are in the transcript once, in order" (
+  sent: List<Message>,
+  size: u8,
+  turn: SmallByte,
+) {
+  var session = new_session(), transcript = ""
+  for chunk in sent.flat_map(encode).chunks(Int(size) + 1) {
+    session.receive(chunk)
+    _ = session.serve(turn)
+    transcript.add(session.take_transcript())
+  }
+
+  session.finish()
+  transcript.add(session.take_transcript())
+
+  var referee = new_session().referee
+  lines = transcript.lines()
+  expect lines.size == 2 * sent.size
+  for at, message in sent {
+    answer = referee.answer(message)
+    reason = if answer.refusal is some(refusal) { ": {refusal.description}" } else { "" }
+    expect lines[2 * at] == "{at + 1} > {message.describe()}"
+    expect lines[2 * at + 1] == "{at + 1} < {answer.reply.describe()}{reason}"
+  }
 }
