@@ -1,8 +1,10 @@
 // These tests run the real main on a simulated machine, with scripts in place of test binaries.
 import exec { Exec, Script, ScriptStep }
 import file_details
-import unix { SignalKind }
-import server/scenarios { CommandResult, read_file, run_command, start_command, wait, write_file }
+import unix { Process, SignalKind }
+import server/scenarios {
+  CommandResult, main_host, read_file, run_command, start_command, wait, write_file,
+}
 
 const devices = `{"ports": 1, "devices": [{"port": 1, "descriptor": "d1", "configurations": []}]}`
 
@@ -86,6 +88,45 @@ test "tests run side by side, up to --jobs, and can all take the same address" {
   })
 }
 
+test "by default, one test runs for each CPU" {
+  with_bench(() => {
+    cpus = Process.cpu_count()
+    expect cpus > 1
+    (count, rounds) = each((cpus, 1), (cpus + 1, 2))
+    for number in 0..count { add_test("t{number}", [:sleep(5s)]) }
+
+    began = Clock.monotonic()
+    expect run_command("tests -d hub.json").exit_code == 0
+    expect 5s * rounds <= Clock.monotonic() - began < 5s * rounds + 1s
+  })
+}
+
+test "a test has all of its time limit and no more, and one failure fails the run" {
+  (option, limit) = each(("", 10s), (" --timeout 2m", 2m))
+  with_bench(() => {
+    for name in ["a", "b"] { add_test(name, [:sleep(limit - 100ms)]) }
+
+    // Messages don't earn a test more time.
+    add_test("c", [:sleep(limit / 2), send(reset), :sleep(limit / 2 + 100ms)])
+    expect run_command("tests -d hub.json{option}") == CommandResult {
+      exit_code: 1,
+      stdout: "PASS a (0 messages)\nPASS b (0 messages)\nFAIL c: it timed out\n2 passed, 1 failed\n",
+    }
+  })
+}
+
+test "a result is printed while later tests still run" {
+  with_bench(() => {
+    add_test("a", [])
+    add_test("b", [:sleep(5s)])
+    add_test("c", [])
+    process = start_command("tests -d hub.json -j 3")
+    wait(1s)
+    expect process.stdout() == "PASS a (0 messages)\n"
+    expect process.wait_for_exit(1m) == 0
+  })
+}
+
 test "a file that isn't executable is skipped aloud, and a subfolder silently" {
   with_bench(() => {
     add_test("good", [])
@@ -109,12 +150,22 @@ test "a file that anyone may execute gets a result, even if its name is hidden" 
   })
 }
 
+test "a file that can't be looked at stops the run, and isn't passed over" {
+  with_bench(() => {
+    for name in ["a", "b"] { add_test(name, [], code: 3) }
+    main_host().edit_disk(disk => { disk.denied = ["tests/a"] })
+    expect refusal("tests -d hub.json") == "hubbench: tests: access is denied\n"
+  })
+}
+
 test "a transcript replaces the last run's" {
   with_bench(() => {
-    add_test("good", [])
+    add_test("good", [:stderr("fresh\n")])
     write_file("logs/good.log", "stale\n".repeat(100))
+    write_file("logs/good.stderr", "stale\n".repeat(100))
     expect run_command("tests -d hub.json --transcripts logs").exit_code == 0
     expect read_file("logs/good.log") == "PASS good (0 messages)\n"
+    expect read_file("logs/good.stderr") == "fresh\n"
   })
 }
 
@@ -127,6 +178,34 @@ test "a test whose transcript can't be opened fails, and the others still run" {
       "PASS b (0 messages)",
       "1 passed, 1 failed",
     ]
+  })
+}
+
+test "a transcript ends with the part of a message that its test ended in" {
+  with_bench(() => {
+    add_test("cut", [send(reset), send(reset[..2])])
+    expect run_command("tests -d hub.json").exit_code == 1
+    expect read_file("transcripts/cut.log") == """
+      1 > reset port=1
+      1 < ack
+      2 > malformed bytes=0300: it is truncated
+      FAIL cut: message 2 (starting 0300) is truncated
+
+      """
+  })
+}
+
+test "a disk that's full for a while fails the test, and leaves no gap in its transcript" {
+  with_bench(() => {
+    add_test("a", [send(reset), :sleep(2s), send(end_reset), :sleep(2s), send(set_address)])
+    process = start_command("tests -d hub.json")
+    wait(1s)
+    main_host().edit_disk(disk => { disk.free_bytes = 0 })
+    wait(2s)
+    main_host().edit_disk(disk => { disk.free_bytes = 1 << 20 })
+    expect process.wait_for_exit(1m) == 1
+    expect process.stdout().starts_with("FAIL a: its transcript couldn't be written: ")
+    expect read_file("transcripts/a.log") == "1 > reset port=1\n1 < ack\n"
   })
 }
 
@@ -144,7 +223,10 @@ test "a run that can't begin exits with 2, and says why" {
     expect refusal("tests -d lost.json") == "hubbench: lost.json: no such file or folder\n"
     expect refusal("tests -d bad.json").starts_with(`hubbench: bad.json: "ports": must be`)
     expect refusal("empty -d hub.json") == "hubbench: empty has no test binaries\n"
-    expect refusal("tests -d hub.json --transcripts tests").contains("can't go in the folder")
+    for folder in ["tests", "./tests/", "empty/../tests"] {
+      expect refusal("tests -d hub.json --transcripts {folder}").contains("can't go in the folder")
+    }
+
     expect refusal("tests -d hub.json -j 0").contains("--jobs")
     expect refusal("tests -d hub.json --timeout 0s").contains("--timeout")
   })

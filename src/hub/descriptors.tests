@@ -42,6 +42,16 @@ test "a descriptor is hex, and fits in a reply" {
     == `"devices[0].descriptor": must be at most 1,024 bytes, each as two hex digits`
 }
 
+fn with_configurations(count: Size) -> Text {
+  configurations = List.filled(count, `{"descriptor": ""}`).join(",")
+  hub_with([plain.replace("[]", "[{configurations}]")])
+}
+
+test "a device has no more configurations than a message can name" {
+  expect problem_with(with_configurations(255)) == "none"
+  expect problem_with(with_configurations(256)).starts_with(`"devices[0].configurations": `)
+}
+
 test "endpoints can't share a number" {
   twins = `[{"descriptor": "", "endpoints": [{"number": 1}, {"number": 1}]}]`
   expect problem_with(hub_with([plain.replace("[]", twins)])).contains("two endpoints")

@@ -1,0 +1,23 @@
+import system { FakeDisk }
+import unix { FileInfo }
+
+with Fs, Disk, FileInfo, FileControl = FakeDisk.new(), exec.Exec, exec.Scripts = exec.FakeExec.new()
+
+test "a file is a test exactly if it has an execute bit" {
+  io.make_folders("tests")
+  io.save("tests/a", "")
+  for mode in 0..=0o777 {
+    file_details.chmod("tests/a", u16(mode))
+    found = find("tests")
+    is_executable = [mode / 64, mode / 8, mode].any(rights => rights % 2 == 1)
+    expect found.tests.has("a") == is_executable and found.skipped.has("a") != is_executable
+  }
+}
+
+test "a file that goes away as the folder is read is still a test" {
+  io.make_folders("tests")
+  io.save("tests/a", "")
+  entries = io.list("tests")
+  io.remove("tests/a")
+  expect Suite { folder: "tests" }.is_test(entries[0])
+}
