@@ -28,7 +28,8 @@ def run(folder, tests, *options):
         Path(folder, name).write_text(source)
         Path(folder, name).chmod(0o755)
     command = [os.environ["PROGRAM"], folder, "-d", "hub.json", *options]
-    return subprocess.run(command, stdout=subprocess.PIPE, text=True).stdout.splitlines()
+    finished = subprocess.run(command, stdout=subprocess.PIPE, text=True, timeout=120)
+    return finished.stdout.splitlines()
 
 
 def expect_equal(actual, expected):
@@ -53,12 +54,45 @@ expect_equal(
     ["PASS quitter (101,002 messages)", "PASS reader (20,002 messages)", "2 passed, 0 failed"],
 )
 
+# A malformed message closes a test's input, but only after the replies that were owed before it.
+# With so many counts, one of these tests sends it just as the room for its replies runs out.
+garblers = {
+    f"{count:03}": PYTHON + f"""
+send(request * {count} + b"bad")
+time.sleep(1)
+assert receive() == reply * {count}
+"""
+    for count in range(15, 500, 16)
+}
+expect_equal(
+    run("garblers", garblers, "-j", "32", "--timeout", "60s"),
+    [f"FAIL {n}: message {int(n) + 3} (starting 626164) has an unknown code" for n in garblers]
+    + [f"0 passed, {len(garblers)} failed"],
+)
+
+# All 127 addresses can be in use, here on the last ports, and then there's none for another device.
+full_hub = PYTHON + """
+ack, stall = bytes([0x80, 0, 0]), bytes([0x81, 0, 0])
+for address, port in enumerate(range(129, 256), 1):
+    send(bytes([3, 0, 1, port, 4, 0, 1, port, 5, 0, 2, port, address]))
+    assert receive(9) == ack * 3
+for address in range(256):
+    send(bytes([0x20, 0, 0, 5, 0, 2, 1, address]))
+    assert receive(6) == ack + stall
+"""
+expect_equal(run("full", {"hub": full_hub}), ["PASS hub (895 messages)", "1 passed, 0 failed"])
+
 # Tests that flood the bench are held up or ignored, and don't starve the one beside them.
 floods = {
     "deaf": PYTHON + "while True: send(request * 100)",
     "garbage": "#!/bin/sh\nexec yes",
     "polite": PYTHON + "for _ in range(200):\n  send(request)\n  assert receive(len(reply)) == reply",
-    "rapid": PYTHON + "os.close(0)\nsend(bytes([1, 0, 0]) * 500000)",
+    # By the time that its write ends, most of its messages have been answered and not just stored.
+    "rapid": PYTHON + """
+os.close(0)
+send(bytes([1, 0, 0]) * 500000)
+assert open("transcripts/rapid.log").read().count(">") > 250000
+""",
 }
 expect_equal(
     run("floods", floods, "-j", "4", "--timeout", "10s"),

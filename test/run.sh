@@ -28,28 +28,45 @@ expect_gone() {
 # The ways that a process can end.
 add_test ends/closes_input 'exec <&-; printf "\001\000\000"; sleep 0.1; printf "\001\000\000"'
 add_test ends/crashes 'ulimit -c 0; echo dying >&2; printf "\003\000"; kill -SEGV $$'
+add_test ends/gets_sigpipe 'kill -PIPE $$'
+add_test ends/goes_on 'printf "\004\000\001\001"; test "$(od -An -N3 -tx1)" = " 81 00 00" || exit 4
+  printf "\001\000\000"; test "$(od -An -N4 -tx1)" = " 83 00 01 01" && exit 3'
 add_test ends/hangs 'trap "" TERM; setsid sleep 60 & echo $! > escaped.pid; wait'
 add_test ends/leaves_child 'sleep 60 & echo $! > leftover.pid'
 add_test ends/prints 'echo hello; cat > /dev/null'
 add_test ends/reads_stall \
   'printf "\040\000\000\020\000\002\005\001"; test "$(od -An -N6 -tx1)" = " 80 00 00 81 00 00"'
 add_test ends/stops_itself 'kill -STOP $$'
+add_test ends/traps 'trap "echo > warned; exit" HUP INT TERM; sleep 60 & wait'
+add_test ends/traps_in_child '(trap "echo > warned; exit" HUP INT TERM; sleep 60 & wait) & sleep 0.5'
 echo nonsense > ends/without_format
 chmod +x ends/without_format
-expect_run 1 ends -d hub.json -j 8 --timeout 3s <<'END'
+expect_run 1 ends -d hub.json -j 12 --timeout 3s <<'END'
 PASS closes_input (2 messages)
 FAIL crashes: message 1 (starting 0300) is truncated; it crashed with SIGSEGV
+FAIL gets_sigpipe: it crashed with SIGPIPE
+FAIL goes_on: message 1 (end_reset port=1) was stalled: the port isn't in reset; it exited with code 3
 FAIL hangs: it timed out
 PASS leaves_child (0 messages)
 FAIL prints: message 1 (starting 68656c) has an unknown code
 PASS reads_stall (2 messages)
 FAIL stops_itself: it timed out
+FAIL traps: it timed out
+PASS traps_in_child (0 messages)
 FAIL without_format: it couldn't be started: it isn't a program
-3 passed, 5 failed
+4 passed, 8 failed
 END
 expect_gone escaped.pid
 expect_gone leftover.pid
 grep -q dying transcripts/crashes.stderr
+test ! -e warned
+
+# A test gets no arguments, and has the bench's working folder and environment.
+add_test inherits/a 'test $# = 0 && test -e hub.json && test "$DRIVER_MODE" = strict'
+(export DRIVER_MODE=strict && expect_run 0 inherits -d hub.json) <<'END'
+PASS a (0 messages)
+1 passed, 0 failed
+END
 
 # Links and odd names. A test called "false" mustn't be looked up in PATH.
 add_test elsewhere/real 'exit 0'

@@ -1,21 +1,29 @@
 #!/usr/bin/env python3
 """Sends signals to the built program, $PROGRAM, while a test runs. It runs in an empty folder."""
+import json
 import os
 import signal
 import subprocess
 import time
 from pathlib import Path
 
-Path("hub.json").write_text('{"ports": 1, "devices": []}')
+device = {"port": 1, "descriptor": "ab" * 1024, "configurations": []}
+Path("hub.json").write_text(json.dumps({"ports": 1, "devices": [device]}))
+
+# It reads no replies, so its last message is still in the pipe when the signal comes.
+deaf = r"""
+printf '\003\000\001\001\004\000\001\001'
+printf '\006\000\002\001\000%.0s' $(seq 1000)
+sleep 0.5
+printf '\003\000\001\011'
+sleep 60 & echo $! > sleeper.new; mv sleeper.new sleeper.pid; wait
+"""
 os.mkdir("tests")
-for name, line in [
-    ("a", "sleep 60 & echo $! > sleeper.new; mv sleeper.new sleeper.pid; wait"),
-    ("b", "exit 0"),
-]:
-    Path("tests", name).write_text(f"#!/bin/sh\n{line}\n")
+for name, source in {"a": deaf, "b": "exit 0"}.items():
+    Path("tests", name).write_text(f"#!/bin/sh\n{source}\n")
     Path("tests", name).chmod(0o755)
 
-# A signal ends the tests and what they started, and each still gets its result.
+# A signal ends the tests and what they started, and each still gets its result and transcript.
 for sent in [signal.SIGHUP, signal.SIGINT, signal.SIGTERM]:
     # Under nohup or in a shell's background, the bench would inherit a signal as ignored.
     signal.signal(sent, signal.SIG_DFL)
@@ -27,8 +35,14 @@ for sent in [signal.SIGHUP, signal.SIGINT, signal.SIGTERM]:
         time.sleep(0.02)
 
     bench.send_signal(sent)
-    lines = bench.communicate()[0].splitlines()
-    expected = ["FAIL a: it was interrupted", "FAIL b: it wasn't run", "0 passed, 2 failed"]
+    lines = bench.communicate(timeout=60)[0].splitlines()
+    expected = [
+        "FAIL a: message 1003 (reset port=9) was stalled: the hub has no such port; "
+        "it was interrupted",
+        "FAIL b: it wasn't run",
+        "0 passed, 2 failed",
+    ]
     assert lines == expected, f"after {sent.name}, it printed {lines}"
+    assert len(Path("transcripts/a.log").read_text().splitlines()) == 2 * 1003 + 1
     assert bench.returncode == -sent, f"after {sent.name}, it ended with {bench.returncode}"
     assert not Path("/proc", sleeper.read_text().strip()).exists(), f"{sent.name} left a process"
