@@ -54,6 +54,18 @@ expect_equal(
     ["PASS quitter (101,002 messages)", "PASS reader (20,002 messages)", "2 passed, 0 failed"],
 )
 
+# One that reads no replies is answered only until there's no room for more. The rest of its messages
+# are judged when it ends.
+hoarder = PYTHON + """
+send(request * 10000)
+time.sleep(2)
+assert open("transcripts/hoarder.log").read().count(">") < 5000
+"""
+expect_equal(
+    run("unread", {"hoarder": hoarder}, "--timeout", "60s"),
+    ["PASS hoarder (10,002 messages)", "1 passed, 0 failed"],
+)
+
 # A malformed message closes a test's input, but only after the replies that were owed before it.
 # With so many counts, one of these tests sends it just as the room for its replies runs out.
 garblers = {
