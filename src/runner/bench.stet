@@ -103,11 +103,7 @@ fn Bench.round(edit self, report: fn(TestResult)) {
 
   // A start takes a while, so the running tests are served between one and the next.
   if @board.start_next() is some(key) { @start(key) }
-  while @board.report_next() is some(outcome) {
-    invariant @board.reported == old @board.reported + deliver.calls.size
-
-    deliver(outcome, report)
-  }
+  while @board.report_next() is some(outcome) { deliver(outcome, report) }
 }
 
 // A claim can count the calls of a function, but not those of a parameter.

@@ -73,10 +73,10 @@ pub fn Session.serve(edit self, max_messages: Size) -> List<u8> {
   spec before = @referee
   for count in 0..max_messages {
     invariant @referee.heard.size == before.heard.size + count
-    invariant replies.stream_of(@referee.replies) == replies.stream_of(before.replies) + bytes
     invariant @is_garbled == old @is_garbled and @received == old @received
-    invariant before.first_breach is not none
-      or (@referee.first_breach is none) == @referee.has_kept_rules()
+
+    // The bytes keep up with the referee, one reply at a time.
+    invariant replies.stream_of(@referee.replies) == replies.stream_of(before.replies) + bytes
 
     reply = @answer_next() else break
     bytes.append(reply.encode())
@@ -113,6 +113,7 @@ pub fn Session.finish(edit self) {
       }
     }
   } by {
+    // No whole message starts the part, so it's just what the referee was left with.
     messages.truncated_message_starts_with_none(last, size)
     messages.stream_has_one_reading(sent, bytes_of(last)[..size], @referee.heard, @inbox.unread())
   }
