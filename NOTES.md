@@ -25,16 +25,18 @@
 - An `expect_stall` with no message after it fails the test.
 - A device stays in reset until the host ends that, and needs a new reset to change its address.
 - A reset or a `configure` puts the device's endpoints back as the file has them.
-- A file that isn't executable is skipped, with a line on standard error, and subfolders are
+- A file with no execute bit at all is skipped, with a line on standard error, and subfolders are
   ignored. A link counts as what it leads to, and a broken one is a failed test. A folder with no
-  tests is an error.
+  tests is an error, as is one with a file that can't be looked at.
 - A test gets no arguments, and runs in the bench's working folder, with its environment.
 - At its time limit a test is killed with no warning. Whatever a test started ends with it.
+- All that a test wrote is judged, even if it was killed first. So one that's killed in the middle of
+  a long write may also be reported for a truncated message.
 - A test's input stays open until it exits, unless it has sent a malformed message.
 - A test that leaves too many replies unread is blocked until it reads them.
 - Fewer tests than `--jobs` run at once if the system's limit on open files wouldn't allow more.
 - After SIGINT, SIGTERM or SIGHUP, the tests that were running or waiting are reported as failed, and
-  the bench ends by that signal.
+  the bench ends by that signal. Under `nohup`, it ignores SIGHUP.
 - A transcript replaces the last one of its name, and only the time limit bounds its size. A test
   whose transcript can't be written fails, as does one whose name leaves no room for ".stderr".
 - After a malformed message, the transcript shows up to 1,029 bytes from its start, and no more.

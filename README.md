@@ -67,21 +67,41 @@ A hub has 1 to 255 ports. Descriptors and data are up to 1,024 bytes in hex, whi
 without reading them. An endpoint is empty and read-only unless the file says otherwise.
 
 ## What's proved
+**The hub**
 - A hub accepts an address exactly when the port is in the default state, and the address is from 1
   to 127 and unused. A port only gets to that state by its own reset.
 - No two devices on a hub share an address, and a stalled message changes nothing in the hub.
 - A read or a write to an address that isn't configured gets a stall, which carries no data.
+- The hub accepts just the messages that the table above allows, with that effect and that reply.
+  Its descriptors are those of the devices that it was given. Each `configure` puts the endpoints
+  back as they were given, and a write changes only the endpoint that it names.
+
+**The bytes**
 - The decoder returns the very message that was sent, and an error for a truncated or overlong one.
-  Cutting a stream into messages skips no byte, and never gives part of a message.
-- A message is found to break the rules exactly when it's stalled without `expect_stall` before it,
-  or accepted with one. A malformed message always breaks them. The first such finding is kept.
+- Wherever a test's bytes are cut into chunks, its hub gets the whole messages in them, each once and
+  in order, up to the first malformed one. It never gets part of a message, and a message isn't
+  called malformed while the rest of it could still come.
+- The bytes that are queued for a test are its hub's replies, in the form given above. Those that
+  there's no room for are kept, and no more messages are answered while they wait.
+
+**The verdict**
+- A test is found to break the rules exactly when a message is stalled without `expect_stall` before
+  it, is accepted with one, or is malformed, or when its last message is `expect_stall`. So one
+  whose bytes end in a truncated message has always broken them.
+- The finding that's kept is about the first such message, and it's the one in the test's result.
 - A result is a pass only if it has exit code 0, no broken rule and no failure of its transcript. So
   a timeout or a crash is a failure.
-- The scoreboard starts each test once, never replaces a result, and hands each one out once.
+- If the run comes to an end, each test that was found has had exactly one result handed on for
+  printing, under its own name and in order. None is started twice.
 
-The rest is only tested. That includes the code that joins those parts to real processes: finding
-the binaries, noticing how each ends, carrying bytes to and from its hub, and printing its result.
-It also includes transcripts, the file of descriptors, and what descriptors and endpoints return.
+**Where the proofs stop.** They say what a call has done if it returns. Only the decoder and the hub
+are proved not to panic, and nothing proves that a run ends. These are only tested:
+- Finding the binaries, reading the file of descriptors, and giving each test a new hub from it.
+- Starting, timing and killing the processes, noticing how each ends, and handling signals.
+- Passing each test's output to its own hub, offering it waiting replies again, and the pipes.
+- Transcripts, the reason that's given for a stall, the printed lines and the bench's exit code.
+
+That only a running test gets a result is checked on every call, and the bench panics otherwise.
 
 ## The code
 | Folder | What it has |
@@ -89,4 +109,5 @@ It also includes transcripts, the file of descriptors, and what descriptors and 
 | src/wire | Messages and replies as bytes |
 | src/hub | The file of descriptors, and the hub's state machine |
 | src/runner | Judging a test, and running the processes |
+| proofs | Proofs that took a long search, which `stet prove` saves |
 | test | Scripts that try the built program with real processes, signals and floods |
