@@ -150,11 +150,13 @@ test "a file that anyone may execute gets a result, even if its name is hidden" 
   })
 }
 
-test "a file that can't be looked at stops the run, and isn't passed over" {
+test "a file that can't be looked at gets a result, and so do the others" {
   with_bench(() => {
     for name in ["a", "b"] { add_test(name, [], code: 3) }
     main_host().edit_disk(disk => { disk.denied = ["tests/a"] })
-    expect refusal("tests -d hub.json") == "hubbench: tests: access is denied\n"
+    finished = run_command("tests -d hub.json")
+    expect finished.exit_code == 1 and finished.stdout.starts_with("FAIL a: ")
+    expect finished.stdout.ends_with("FAIL b: it exited with code 3\n0 passed, 2 failed\n")
   })
 }
 
