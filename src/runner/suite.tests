@@ -35,3 +35,32 @@ test "a link to a binary that this user can't run is still a test" {
   exec.Exec.find.answer_next(:failed(:denied))
   expect find("tests").tests == ["a"]
 }
+
+type Thing = program | data | folder | pipe
+
+fn make(thing: Thing, at: Path) {
+  match thing {
+    :program | :data => io.save(at, "")
+    :folder => io.make_folders(at)
+    :pipe => file_details.make_pipe(at, 0o777)
+  }
+
+  if thing is :program { file_details.chmod(at, each(0o755, 0o610, 0o601)) }
+}
+
+test "only what's known not to be a program is passed over, and a link is what it leads to" {
+  (thing, is_linked, is_hidden) = (each(Thing.all), each(false, true), each(false, true))
+  for folder in ["tests", "built"] { io.make_folders("./{folder}") }
+  if is_linked {
+    make(thing, "built/a")
+    file_details.make_symlink("../built/a", "tests/a")
+  } else {
+    make(thing, "tests/a")
+  }
+
+  if is_hidden { Fs.denied = ["tests/a", "built/a"] }
+
+  found = find("tests")
+  expect found.tests.has("a") == (is_hidden or thing is :program)
+  expect found.skipped.has("a") == (not is_hidden and thing is :data | :pipe)
+}
