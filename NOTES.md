@@ -26,8 +26,8 @@
 - A device stays in reset until the host ends that, and needs a new reset to change its address.
 - A reset or a `configure` puts the device's endpoints back as the file has them.
 - A file with no execute bit at all is skipped, with a line on standard error, and subfolders are
-  ignored. A link counts as what it leads to, and a broken one is a failed test. A folder with no
-  tests is an error, as is one with a file that can't be looked at.
+  ignored. A link counts as what it leads to. A broken link, or a file that can't be looked at, is a
+  test that fails to start. A folder with no tests is an error.
 - A test gets no arguments, and runs in the bench's working folder, with its environment.
 - At its time limit a test is killed with no warning. Whatever a test started ends with it.
 - All that a test wrote is judged, even if it was killed first. So one that's killed in the middle of

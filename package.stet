@@ -6,7 +6,8 @@ folder src/runner trusted
 
 // All that this program may access. If its code needs more, stet check says what to add.
 limits src/main.stet
-  may read args
+  // A link among the tests may lead anywhere, and the bench has to see what it leads to.
+  may read anything
   may edit $--transcripts, transcripts
   may run anything
-  only src/runner/suite may use exec.any_program
+  only src/runner/suite may use exec.any_program, Path.any_links

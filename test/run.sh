@@ -86,6 +86,12 @@ PASS linked (0 messages)
 FAIL unbuilt: it couldn't be started: no such file or folder
 4 passed, 1 failed
 END
+diff - odd/err <<'END'
+hubbench: skipping err, which isn't an executable file
+hubbench: skipping out, which isn't an executable file
+hubbench: skipping pipe, which isn't an executable file
+hubbench: skipping to_data, which isn't an executable file
+END
 
 # A binary that only its owner may run is a test like any other.
 add_test private/fails 'exit 1'

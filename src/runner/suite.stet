@@ -13,30 +13,31 @@ pub data Suite {
   skipped: List<Text> = [],
 }
 
-// Both lists are sorted by name. Subfolders are left for the tests' own helpers and data.
+// Subfolders are left for the tests' own helpers and data.
+type EntryKind = binary | subfolder | other
+
+// Both lists are sorted by name.
 pub fn find(folder: Path) -> Suite fails io.Error {
   var suite = Suite { folder }
-  for entry in io.list(folder) {
-    if entry.stat.kind is :folder { continue }
-    if suite.is_test(entry) { suite.tests.push(entry.name) } else { suite.skipped.push(entry.name) }
+  for name in io.list_names(folder) {
+    match kind_of("{folder}/{name}") {
+      :binary => suite.tests.push(name)
+      :subfolder => {}
+      :other => suite.skipped.push(name)
+    }
   }
 
   suite
 }
 
-// When in doubt this says yes, since a test that won't start fails and so gets noticed.
-fn Suite.is_test(self, entry: io.Entry) -> Bool {
-  match entry.stat.kind {
-    :file => {
-      metadata = file_details.metadata("{@folder}/{entry.name}", false) else return true
-      (metadata.mode & 0o111) != 0
-    }
-    // A link may lead out of the folder, where the bench may run files but not look at them.
-    :link => {
-      exec.check_exists(@command(entry.name)) catch reason { return reason is not :denied }
-      true
-    }
-    else => false
+// When in doubt this says that it's a binary, since one that won't start fails and so gets noticed.
+fn kind_of(path: Path) -> EntryKind {
+  found = file_details.metadata(path.any_links(), true) catch _ { none }
+  metadata = found else return :binary
+  match metadata.kind {
+    :file if (metadata.mode & 0o111) != 0 => :binary
+    :folder => :subfolder
+    else => :other
   }
 }
 
