@@ -183,6 +183,31 @@ test "a test whose transcript can't be opened fails, and the others still run" {
   })
 }
 
+test "a test that a signal keeps from running doesn't keep the last run's transcript" {
+  with_bench(() => {
+    add_test("a", [:sleep(5s)])
+    add_test("b", [:stderr("stale\n")])
+    expect run_command("tests -d hub.json").exit_code == 0
+
+    process = start_command("tests -d hub.json -j 1")
+    wait(1s)
+    process.signal(:term)
+    expect process.wait_for_exit(1s) == 143
+    expect read_file("transcripts/b.log") == "FAIL b: it wasn't run\n"
+    expect read_file("transcripts/b.stderr") == ""
+  })
+}
+
+test "a test isn't blamed if the file for its errors can't be opened" {
+  with_bench(() => {
+    add_test("a", [])
+    write_file("transcripts/a.stderr/in_the_way", "")
+    line = "FAIL a: it wasn't run; its transcript couldn't be written: it's a folder\n"
+    expect run_command("tests -d hub.json").stdout == "{line}0 passed, 1 failed\n"
+    expect read_file("transcripts/a.log") == line
+  })
+}
+
 test "a transcript ends with the part of a message that its test ended in" {
   with_bench(() => {
     add_test("cut", [send(reset), send(reset[..2])])

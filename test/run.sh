@@ -68,6 +68,11 @@ PASS a (0 messages)
 1 passed, 0 failed
 END
 
+# All that a test logs is kept, even if it opens standard error again by name.
+add_test logs/a 'echo one >&2; echo two > /dev/stderr; echo three >&2'
+"$PROGRAM" logs -d hub.json > out
+printf 'one\ntwo\nthree\n' | diff - transcripts/a.stderr
+
 # Links and odd names. A test called "false" mustn't be looked up in PATH.
 add_test elsewhere/real 'exit 0'
 add_test 'odd/-a b' 'exit 0'
