@@ -236,6 +236,52 @@ test "a disk that's full for a while fails the test, and leaves no gap in its tr
   })
 }
 
+type Trouble = nothing | signal | full_for_a_while | log_blocked | errors_blocked
+
+test "a test's files have just what it did in this run, or its result says that they don't" {
+  (trouble, jobs) = (each(Trouble.all), each(1, 3))
+  with_bench(() => {
+    names = ["a", "b", "c"]
+    for name in names {
+      add_test(name, [:stderr("one\n"), :sleep(2s), :stderr("two\n"), :sleep(2s)])
+      for (extension, blocker) in [("log", Trouble.log_blocked), ("stderr", :errors_blocked)] {
+        inside = if name == "b" and trouble == blocker { "/in_the_way" } else { "" }
+        write_file("transcripts/{name}.{extension}{inside}", "stale\n")
+      }
+    }
+
+    process = start_command("tests -d hub.json -j {jobs}")
+    wait(1s)
+    if trouble is :full_for_a_while {
+      main_host().edit_disk(disk => { disk.free_bytes = 0 })
+    }
+
+    wait(2s)
+    main_host().edit_disk(disk => { disk.free_bytes = 1 << 20 })
+    if trouble is :signal { process.signal(:term) }
+    _ = process.wait_for_exit(1m)
+
+    for at, name in names {
+      line = process.stdout().lines()[at]
+      log = read_file("transcripts/{name}.log")
+      errors = read_file("transcripts/{name}.stderr")
+      expect log != "stale\n" and errors != "stale\n"
+
+      is_troubled = match trouble {
+        :nothing | :signal => false
+        :full_for_a_while => at < jobs
+        :log_blocked | :errors_blocked => name == "b"
+      }
+
+      expect line.contains("its transcript couldn't be written") == is_troubled
+      if not is_troubled {
+        expect log == "{line}\n"
+        expect errors == if line.ends_with("it wasn't run") { "" } else { "one\ntwo\n" }
+      }
+    }
+  })
+}
+
 fn refusal(arguments: Str) -> Text {
   finished = run_command(arguments)
   expect finished.exit_code == 2 and finished.stdout == ""
