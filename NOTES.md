@@ -37,7 +37,8 @@
 - Fewer tests than `--jobs` run at once if the system's limit on open files wouldn't allow more.
 - After SIGINT, SIGTERM or SIGHUP, the tests that were running or waiting are reported as failed, and
   the bench ends by that signal. Under `nohup`, it ignores SIGHUP.
-- A transcript replaces the last one of its name, and only the time limit bounds its size. A test
-  whose transcript can't be written fails, as does one whose name leaves no room for ".stderr".
+- A test's two files replace the last ones of their names, even if a signal kept it from running.
+  Only the time limit bounds their size. A test fails if either can't be written, as when its name
+  leaves no room for ".stderr".
 - After a malformed message, the transcript shows up to 1,029 bytes from its start, and no more.
 - The transcripts can't go in the folder of tests, or in one that another run is using.

@@ -118,6 +118,21 @@ expect_equal(
 )
 assert os.path.getsize("transcripts/deaf.log") < 100 << 20
 
+# All that a test logs is kept, however much there is, and even if the test is then killed.
+logs = PYTHON + "sys.stderr.write('log' * 3000000)\nsys.stderr.flush()\n"
+loggers = {"dies": logs + "os.kill(os.getpid(), 9)", "exits": logs, "hangs": logs + "time.sleep(60)"}
+expect_equal(
+    run("loggers", loggers, "--timeout", "5s"),
+    [
+        "FAIL dies: it crashed with SIGKILL",
+        "PASS exits (2 messages)",
+        "FAIL hangs: it timed out",
+        "1 passed, 2 failed",
+    ],
+)
+for name in loggers:
+    assert Path("transcripts", f"{name}.stderr").read_text() == "log" * 3000000, name
+
 # Each of many tests gets its own result.
 many = {f"{n:04}": f"#!/bin/sh\nprintf '\\001\\000\\000'\nexit {n % 2}" for n in range(1000)}
 lines = [

@@ -3,7 +3,6 @@ pub module
 
 import children { Children }
 import exec
-import io
 import system
 import tasks
 import unix { Process }
@@ -13,6 +12,7 @@ import ./results { Ending, TestResult }
 import ./scoreboard { Scoreboard }
 import ./session { Session }
 import ./suite { Suite }
+import ./transcript { Transcript }
 
 pub data Plan { suite: Suite, layout: Layout, transcripts: Path, jobs: Size, timeout: Duration }
 
@@ -22,14 +22,13 @@ const messages_per_turn = 16
 
 const max_queued_reply_bytes = 64 << 10
 
-// A running test takes about six: its pipes, its transcript, and handles on its processes.
-const files_per_test = 8
+// A running test takes eight: its pipes, its transcript's files, and handles on its processes.
+const files_per_test = 10
 const spare_files = 32
 
 type RunningTest {
   session: Session,
-  transcript: io.File,
-  transcript_error: Text? = none,
+  transcript: Transcript,
   // Replies that there's no room for until the test reads its earlier ones.
   unsent: List<u8> = [],
   // It's set once the process has ended, but the messages that it left still have to take turns.
@@ -122,18 +121,16 @@ fn Bench.wait(edit self) {
 
 fn Bench.start(edit self, key: Size) {
   name = @plan.suite.tests[key]
-  if @is_stopping {
-    return @board.finish(key, TestResult { name, ending: :not_run })
-  }
-
-  transcript = open_empty("{@plan.transcripts}/{name}.log") catch e {
-    return @board.finish(key, TestResult { name, ending: :not_run, transcript_error: "{e.reason}" })
+  var transcript = Transcript(@plan.transcripts, name)
+  if @is_stopping or transcript.failure() is not none {
+    return @board.finish(key, transcript.conclude(TestResult { name, ending: :not_run }))
   }
 
   options = exec.Start {
     input: :pipe,
     output: :pipe,
-    error: :file("{@plan.transcripts}/{name}.stderr", :truncate),
+    // Given the file itself, a test would empty it by opening /dev/stderr.
+    error: :pipe,
     // Whatever the test starts ends with it.
     group: :tree(0s),
   }
@@ -145,22 +142,16 @@ fn Bench.start(edit self, key: Size) {
   @running[key] = RunningTest { session: Session(@plan.layout), transcript }
 }
 
-fn open_empty(path: Path) -> io.File {
-  file = io.open_to_write(path, durable: false)
-  file.resize(0)
-  file
-}
-
 fn Bench.handle_events(edit self) {
   while @processes.next() is some(event) {
     match event {
       :output(key, chunk) => @running[key].session.receive(chunk)
+      :error(key, chunk) => @running[key].transcript.record_errors(chunk)
       :writable(key) => @running[key].send(key, edit @processes)
       :exited(key, outcome) => {
         @running[key].status = outcome.status
         @running[key].unsent.clear()
       }
-      :error(_, _) => panic("a test's errors go to a file")
     }
   }
 }
@@ -188,18 +179,16 @@ fn Bench.finish(edit self, key: Size, status: exec.ExitStatus) {
 
   var ended = @running.swap_remove(key) else panic("only a running test can end")
   ended.session.finish()
-  ended.record(ended.session.take_transcript())
+  ended.transcript.record(ended.session.take_transcript())
 
-  var outcome = TestResult {
+  outcome = TestResult {
     name: @plan.suite.tests[key],
     ending: :ran(status),
     message_count: ended.session.referee.message_count,
     breach: ended.session.referee.first_breach,
   }
 
-  ended.record("{outcome.line()}\n")
-  outcome.transcript_error = ended.transcript_error
-  @board.finish(key, outcome)
+  @board.finish(key, ended.transcript.conclude(outcome))
 }
 
 fn RunningTest.is_ready(self) -> Bool { @session.has_backlog and @unsent.is_empty() }
@@ -219,7 +208,7 @@ fn RunningTest.take_turn(edit self, key: Size, edit processes: Children<Size>) {
 
   if not @is_ready() { return }
   @unsent = @session.serve(messages_per_turn)
-  @record(@session.take_transcript())
+  @transcript.record(@session.take_transcript())
   @send(key, edit processes)
 }
 
@@ -240,10 +229,4 @@ fn RunningTest.send(edit self, key: Size, edit processes: Children<Size>) {
 
   // A test that's waiting for a reply sees its input end, and so needn't wait for its timeout.
   if @session.is_garbled and @unsent.is_empty() { processes.close(key) }
-}
-
-// Nothing is written after a failure, so a transcript may end early but never has a gap.
-fn RunningTest.record(edit self, lines: Str) {
-  if lines.is_empty() or @transcript_error is not none { return }
-  @transcript.add(lines) catch e { @transcript_error = "{e.reason}" }
 }
