@@ -42,6 +42,11 @@ test "a descriptor is hex, and fits in a reply" {
     == `"devices[0].descriptor": must be at most 1,024 bytes, each as two hex digits`
 }
 
+test "bytes of one digit aren't paired up into other bytes" {
+  expect problem_with(hub_with([plain.replace(`""`, `"12 1 0 2 40 0"`)]))
+    == `"devices[0].descriptor": must be at most 1,024 bytes, each as two hex digits`
+}
+
 fn with_configurations(count: Size) -> Text {
   configurations = List.filled(count, `{"descriptor": ""}`).join(",")
   hub_with([plain.replace("[]", "[{configurations}]")])
