@@ -47,6 +47,17 @@ test "bytes of one digit aren't paired up into other bytes" {
     == `"devices[0].descriptor": must be at most 1,024 bytes, each as two hex digits`
 }
 
+test "spaces may go anywhere between bytes, and nowhere inside one" {
+  var text = "", is_split = false
+  for at in 0..=6 {
+    spaces = each("", " ", "  ")
+    if at % 2 == 1 and spaces != "" { is_split = true }
+    text.add("{spaces}{"12abCD"[at..min(at + 1, 6)]}")
+  }
+
+  expect Hex.read(text)?.bytes == if is_split { none } else { [0x12, 0xab, 0xcd] }
+}
+
 fn with_configurations(count: Size) -> Text {
   configurations = List.filled(count, `{"descriptor": ""}`).join(",")
   hub_with([plain.replace("[]", "[{configurations}]")])
