@@ -63,8 +63,9 @@ It's JSON, as in [example/devices.json](example/devices.json):
       {"port": 1, "descriptor": "12 34 00 01", "configurations": [
         {"descriptor": "01", "endpoints": [{"number": 1, "data": "00 15", "writable": true}]}]}]}
 
-A hub has 1 to 255 ports. Descriptors and data are up to 1,024 bytes in hex, which the hub passes on
-without reading them. An endpoint is empty and read-only unless the file says otherwise.
+A hub has 1 to 255 ports. Descriptors and data are up to 1,024 bytes, which the hub passes on without
+reading them. Each byte is two hex digits, and there may be spaces between bytes. An endpoint is empty
+and read-only unless the file says otherwise.
 
 ## What's proved
 **The hub**

@@ -27,7 +27,7 @@ pub data Configuration { descriptor: Hex, endpoints: List<Endpoint> = [] }
 // A read returns `data`, and a write replaces it.
 pub data Endpoint { number: u8, data: Hex = Hex { bytes: [] }, writable: Bool = false }
 
-// Bytes that the file gives in hex, with spaces wherever they help.
+// Bytes that the file gives in hex, with any spaces between them.
 pub data Hex { bytes: Payload }
 
 pub Hex is Shown {
@@ -38,7 +38,9 @@ pub Hex is FromText {
   misfit = "must be at most 1,024 bytes, each as two hex digits"
 
   fn read(text: Str) -> Hex? {
-    Hex { bytes: try Payload.of(try codec.from_hex(text.replace(" ", ""))) }
+    var bytes = List<u8>()
+    for group in text.split(' ') { bytes.append(try codec.from_hex(group)) }
+    Hex { bytes: try Payload.of(bytes) }
   }
 }
 
