@@ -11,8 +11,8 @@ for number in range(30):
     Path("tests", str(number)).write_text("#!/bin/sh\nexec sleep 0.2\n")
     Path("tests", str(number)).chmod(0o755)
 
-# The tests wait their turn, and none fails because of the others.
-for limit, inherited in [(256, 150)]:
+# As long as there's room for one test, the rest wait their turn and none fails.
+for limit, inherited in [(64, 0), (64, 35), (128, 0), (128, 50), (256, 0), (256, 150), (256, 200)]:
     files = [os.open(os.devnull, os.O_RDONLY) for _ in range(inherited)]
     finished = subprocess.run(
         [os.environ["PROGRAM"], "tests", "-d", "hub.json", "-j", "30"],
