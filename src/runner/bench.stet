@@ -3,6 +3,7 @@ pub module
 
 import children { Children }
 import exec
+import io
 import system
 import tasks
 import unix { Process }
@@ -86,7 +87,10 @@ fn Bench.wind_down(edit self, report: fn(TestResult)) {
 fn jobs_that_fit(wanted: Size) -> Size {
   :ok(max_files, _) = Process.resource_limit(:files) else return wanted
   if max_files == unix.unlimited { return wanted }
-  min(wanted, max((max_files - spare_files) / files_per_test, 1))
+
+  // The bench may have inherited any number of them. Without /proc, it has to hope for few.
+  already_open = io.list_names("/proc/self/fd").size catch _ { 0 }
+  min(wanted, max((max_files - already_open - spare_files) / files_per_test, 1))
 }
 
 fn Bench.round(edit self, report: fn(TestResult)) {
