@@ -1,16 +1,17 @@
 fn line_for(ending: Ending) -> Text { TestResult { name: "t", ending, message_count: 2 }.line() }
 
 test line_for {
-  :ran(:exited(0))        => "PASS t (2 messages)"
-  :ran(:exited(3))        => "FAIL t: it exited with code 3"
-  :ran(:killed(11))       => "FAIL t: it crashed with SIGSEGV"
-  :ran(:killed(32))       => "FAIL t: it crashed with signal 32"
-  :ran(:timed_out)        => "FAIL t: it timed out"
-  :ran(:canceled)         => "FAIL t: it was interrupted"
-  :ran(:needs_terminal)   => "FAIL t: it tried to use the terminal"
-  :ran(:not_runnable)     => "FAIL t: it couldn't be started: it isn't a program"
-  :ran(:failed(:missing)) => "FAIL t: it couldn't be started: no such file or folder"
-  :not_run                => "FAIL t: it wasn't run"
+  :ran(:exited(0))         => "PASS t (2 messages)"
+  :ran(:exited(3))         => "FAIL t: it exited with code 3"
+  :ran(:killed(11))        => "FAIL t: it crashed with SIGSEGV"
+  :ran(:killed(32))        => "FAIL t: it crashed with signal 32"
+  :ran(:timed_out)         => "FAIL t: it timed out"
+  :ran(:canceled)          => "FAIL t: it was interrupted"
+  :ran(:needs_terminal)    => "FAIL t: it tried to use the terminal"
+  :ran(:not_runnable)      => "FAIL t: it couldn't be started: it isn't a program"
+  :ran(:failed(:missing))  => "FAIL t: it couldn't be started: no such file or folder"
+  :ran(:failed(:canceled)) => "FAIL t: it was interrupted"
+  :not_run                 => "FAIL t: it wasn't run"
 }
 
 test "a breach fails a test that exits with 0, and is named before a crash" {
