@@ -46,3 +46,26 @@ for sent in [signal.SIGHUP, signal.SIGINT, signal.SIGTERM]:
     assert len(Path("transcripts/a.log").read_text().splitlines()) == 2 * 1003 + 1
     assert bench.returncode == -sent, f"after {sent.name}, it ended with {bench.returncode}"
     assert not Path("/proc", sleeper.read_text().strip()).exists(), f"{sent.name} left a process"
+
+# Whenever a signal comes in a busy run, no test is blamed for it, and each has its own transcript.
+os.mkdir("quick")
+names = [f"{number:04}" for number in range(2000)]
+for name in names:
+    Path("quick", name).write_text("#!/bin/sh\n")
+    Path("quick", name).chmod(0o755)
+
+for results_before in range(1, 20, 4):
+    command = [os.environ["PROGRAM"], "quick", "-d", "hub.json", "-j", "8", "--timeout", "1m"]
+    with subprocess.Popen(command, stdout=subprocess.PIPE, text=True) as bench:
+        lines = [bench.stdout.readline() for _ in range(results_before)]
+        bench.terminate()
+        lines += bench.stdout.readlines()
+
+    assert len(lines) == len(names) + 1
+    for name, line in zip(names, lines):
+        assert line in [
+            f"PASS {name} (0 messages)\n",
+            f"FAIL {name}: it was interrupted\n",
+            f"FAIL {name}: it wasn't run\n",
+        ], f"it printed {line}"
+        assert Path("transcripts", f"{name}.log").read_text() == line
