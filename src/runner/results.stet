@@ -42,7 +42,7 @@ fn Ending.problem(self) -> Text? {
     :exited(code) => "it exited with code {code}"
     :killed(number) => "it crashed with {signal_name(number)}"
     :timed_out => "it timed out"
-    :canceled => "it was interrupted"
+    :canceled | :failed(:canceled) => "it was interrupted"
     :needs_terminal => "it tried to use the terminal"
     :not_runnable => "it couldn't be started: it isn't a program"
     :failed(reason) => "it couldn't be started: {reason}"
