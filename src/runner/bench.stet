@@ -99,6 +99,13 @@ fn Bench.round(edit self, report: fn(TestResult)) {
     (old self).plan.suite.tests.get(old @board.reported + deliver.calls.size) == outcome.name
   }
 
+  // What's handed on is the very result that the scoreboard kept.
+  claim before deliver(outcome, _) { last Scoreboard.report_next returned some(outcome) }
+
+  // A test is started only when the scoreboard says so, which it does once.
+  claim Bench.start.calls.size <= 1
+  claim before Bench.start(_, key) { last Scoreboard.start_next returned some(key) }
+
   claim @plan.suite.tests == old @plan.suite.tests
 
   @handle_events()
@@ -124,6 +131,11 @@ fn Bench.wait(edit self) {
 }
 
 fn Bench.start(edit self, key: Size) {
+  claim exec.start.calls.size <= 1
+
+  // No test passes without running.
+  claim before Scoreboard.finish(_, _, outcome) { outcome.ending is :not_run }
+
   name = @plan.suite.tests[key]
   var transcript = Transcript(@plan.transcripts, name)
   if @is_stopping or transcript.failure() is not none {
@@ -173,12 +185,13 @@ fn Bench.take_turns(edit self) {
 }
 
 fn Bench.finish(edit self, key: Size, status: exec.ExitStatus) {
-  // The result has the test's own ending, and the breach that its session has once it's finished.
+  // The result has the test's own ending, and the breach and count of its finished session.
   claim @board.slots[key] is :done(kept) and kept.ending == :ran(status)
   claim any Session.finish(finished) returned _ {
     finished.received == old @running[key].session.received
       and @board.slots[key] is :done(kept)
       and kept.breach == finished.referee.first_breach
+      and kept.message_count == finished.referee.message_count
   }
 
   var ended = @running.swap_remove(key) else panic("only a running test can end")
