@@ -217,7 +217,7 @@ fn RunningTest.take_turn(edit self, key: Size, edit processes: Children<Size>) {
       and stream_of(@session.referee.replies) == stream_of(old @session.referee.replies) + bytes
   }
 
-  claim if old @is_ready() {
+  claim if old @session.has_backlog and old @unsent.is_empty() {
     Children<Size>.send.calls.size == 1
   } else {
     identical(self, old self)

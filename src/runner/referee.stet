@@ -125,7 +125,7 @@ pub fn Referee.answer(edit self, message: Message) -> Answer {
   }
 
   claim if old @first_breach is none and @first_breach is some(breach) {
-    breach.number == old @message_count + 1
+    breach.number == old @message_count + 1 and breach.offense is :stalled(_, _) | :not_stalled(_)
   }
 
   @message_count += 1
@@ -166,6 +166,9 @@ pub fn Referee.reject(edit self, bytes: [u8], error: DecodeError) {
 // Call this when the test will send no more.
 pub fn Referee.finish(edit self) {
   claim if old @first_breach is none { (@first_breach is none) == not @is_owed_stall() }
+  claim if old @first_breach is none and @first_breach is some(breach) {
+    breach == Breach { number: @heard.size, offense: :stall_never_came }
+  }
 
   if @expects_stall { blame(edit @first_breach, @message_count, :stall_never_came) }
 }
