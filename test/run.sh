@@ -33,6 +33,8 @@ add_test ends/goes_on 'printf "\004\000\001\001"; test "$(od -An -N3 -tx1)" = " 
   printf "\001\000\000"; test "$(od -An -N4 -tx1)" = " 83 00 01 01" && exit 3'
 add_test ends/hangs 'trap "" TERM; setsid sleep 60 & echo $! > escaped.pid; wait'
 add_test ends/leaves_child 'sleep 60 & echo $! > leftover.pid'
+add_test ends/leaves_writer \
+  'mkfifo alive; setsid sh -c "cat alive; sleep 0.5; echo > outlived" & exec 3> alive'
 add_test ends/prints 'echo hello; cat > /dev/null'
 add_test ends/reads_stall \
   'printf "\040\000\000\020\000\002\005\001"; test "$(od -An -N6 -tx1)" = " 80 00 00 81 00 00"'
@@ -41,25 +43,27 @@ add_test ends/traps 'trap "echo > warned; exit" HUP INT TERM; sleep 60 & wait'
 add_test ends/traps_in_child '(trap "echo > warned; exit" HUP INT TERM; sleep 60 & wait) & sleep 0.5'
 echo nonsense > ends/without_format
 chmod +x ends/without_format
-expect_run 1 ends -d hub.json -j 12 --timeout 3s <<'END'
+expect_run 1 ends -d hub.json -j 13 --timeout 3s <<'END'
 PASS closes_input (2 messages)
 FAIL crashes: message 1 (starting 0300) is truncated; it crashed with SIGSEGV
 FAIL gets_sigpipe: it crashed with SIGPIPE
 FAIL goes_on: message 1 (end_reset port=1) was stalled: the port isn't in reset; it exited with code 3
 FAIL hangs: it timed out
 PASS leaves_child (0 messages)
+PASS leaves_writer (0 messages)
 FAIL prints: message 1 (starting 68656c) has an unknown code
 PASS reads_stall (2 messages)
 FAIL stops_itself: it timed out
 FAIL traps: it timed out
 PASS traps_in_child (0 messages)
 FAIL without_format: it couldn't be started: it isn't a program
-4 passed, 8 failed
+5 passed, 8 failed
 END
 expect_gone escaped.pid
 expect_gone leftover.pid
 grep -q dying transcripts/crashes.stderr
 test ! -e warned
+test ! -e outlived
 
 # A test gets no arguments, and has the bench's working folder and environment.
 add_test inherits/a 'test $# = 0 && test -e hub.json && test "$DRIVER_MODE" = strict'

@@ -185,6 +185,9 @@ fn Bench.take_turns(edit self) {
 }
 
 fn Bench.finish(edit self, key: Size, status: exec.ExitStatus) {
+  // A backlog that was judged here, in one go, would use up the other tests' time.
+  require not @running[key].session.has_backlog
+
   // The result has the test's own ending, and the breach and count of its finished session.
   claim @board.slots[key] is :done(kept) and kept.ending == :ran(status)
   claim any Session.finish(finished) returned _ {
