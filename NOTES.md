@@ -8,6 +8,17 @@
 - **Does a stall fail the test?** Yes: the message that the hub stalled is one that "broke the
   rules". So that a driver's handling of stalls can be tested too, a test may announce one first.
 - **Does a test that sends nothing pass?** Yes, if it exits with 0. Its line says "0 messages".
+- **Should a file with no execute bit fail the run?** It doesn't: it's skipped, with a line on
+  standard error, so that sources and data can sit beside the tests. But then a run can pass though
+  a test has lost that bit. The alternative is to keep all other files in subfolders.
+- **Is a message that the bench cut off, by killing its test, a truncated one?** Yes. A test that's
+  killed in the middle of a long write is reported for that as well as its timeout. The bench can't
+  tell it from one that sent too few bytes and hung for a reply, which the alternative would hide.
+- **Should the time limit count while the bench is suspended, as by Ctrl-Z?** It does, and the tests
+  run on. One that needs a reply times out, but one that exits meanwhile is judged by its exit code,
+  even if it was late, since the bench can't tell when that was. The alternative is to fail those too.
+- **Should a test with a name of 249 bytes or more be run?** It fails without running, since there's
+  no room for ".stderr". The alternative is to shorten the names of its files.
 
 ## Rules that must always hold
 1. A hub accepts an address for a port only after that port has been reset.
@@ -25,20 +36,20 @@
 - An `expect_stall` with no message after it fails the test.
 - A device stays in reset until the host ends that, and needs a new reset to change its address.
 - A reset or a `configure` puts the device's endpoints back as the file has them.
-- A file with no execute bit at all is skipped, with a line on standard error, and subfolders are
-  ignored. A link counts as what it leads to. A broken link, or a file that can't be looked at, is a
-  test that fails to start. A folder with no tests is an error.
-- A test gets no arguments, and runs in the bench's working folder, with its environment.
-- At its time limit a test is killed with no warning. Whatever a test started ends with it.
-- All that a test wrote is judged, even if it was killed first. So one that's killed in the middle of
-  a long write may also be reported for a truncated message.
+- Any execute bit makes a file a test, and subfolders are ignored. A link counts as what it leads
+  to. A broken link, or a file that can't be looked at, is a test that fails to start. A folder with
+  no tests is an error.
+- A test gets no arguments, and runs in the bench's working folder, with its environment, apart from
+  variables whose names begin with STET_.
+- At its time limit a test is killed with no warning. Whatever a test started ends with it,
+  unless the test kills its own parent, which is the process that keeps track of them.
+- All that a test wrote is judged, even if it was killed first.
 - A test's input stays open until it exits, unless it has sent a malformed message.
 - A test that leaves too many replies unread is blocked until it reads them.
 - Fewer tests than `--jobs` run at once if the system's limit on open files wouldn't allow more.
 - After SIGINT, SIGTERM or SIGHUP, the tests that were running or waiting are reported as failed, and
   the bench ends by that signal. Under `nohup`, it ignores SIGHUP.
 - A test's two files replace the last ones of their names, even if a signal kept it from running.
-  Only the time limit bounds their size. A test fails if either can't be written, as when its name
-  leaves no room for ".stderr".
+  Only the time limit bounds their size. A test fails if either can't be written.
 - After a malformed message, the transcript shows up to 1,029 bytes from its start, and no more.
 - The transcripts can't go in the folder of tests, or in one that another run is using.

@@ -93,14 +93,17 @@ and read-only unless the file says otherwise.
 - A result is a pass only if it has exit code 0, no broken rule and no failure of its transcript. So
   a timeout or a crash is a failure.
 - If the run comes to an end, each test that was found has had exactly one result handed on for
-  printing, under its own name and in order. None is started twice.
+  printing, under its own name and in order. It's the result that was kept when the test ended. None
+  is started twice.
 
 **Where the proofs stop.** They say what a call has done if it returns. Only the decoder and the hub
 are proved not to panic, and nothing proves that a run ends. These are only tested:
 - Finding the binaries, reading the file of descriptors, and giving each test a new hub from it.
 - Starting, timing and killing the processes, noticing how each ends, and handling signals.
 - Passing each test's output to its own hub, offering it waiting replies again, and the pipes.
-- Transcripts, the reason that's given for a stall, the printed lines and the bench's exit code.
+- That a payload's limit is 1,024 bytes. The proofs take that number from the code.
+- Transcripts, and the reason that's given for a stall.
+- That a result which is handed on gets printed, the printed lines and the bench's exit code.
 
 That only a running test gets a result is checked on every call, and the bench panics otherwise.
 
@@ -109,6 +112,6 @@ That only a running test gets a result is checked on every call, and the bench p
 |-|-|
 | src/wire | Messages and replies as bytes |
 | src/hub | The file of descriptors, and the hub's state machine |
-| src/runner | Judging a test, and running the processes |
+| src/runner | Judging a test, running the processes, and writing transcripts |
 | proofs | Proofs that took a long search, which `stet prove` saves |
 | test | Scripts that try the built program with real processes, signals and floods |
