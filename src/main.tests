@@ -127,7 +127,7 @@ test "a result is printed while later tests still run" {
   })
 }
 
-test "a file that isn't executable is skipped aloud, and a subfolder silently" {
+test "a file that isn't a program is skipped aloud, and a subfolder silently" {
   with_bench(() => {
     add_test("good", [])
     write_file("tests/good.c", "")
@@ -135,6 +135,99 @@ test "a file that isn't executable is skipped aloud, and a subfolder silently" {
     expect run_command("tests -d hub.json") == CommandResult {
       stdout: "PASS good (0 messages)\n1 passed, 0 failed\n",
       stderr: "hubbench: skipping good.c, which isn't an executable file\n",
+    }
+  })
+}
+
+// The first 18 bytes of an ELF file. The last two say what kind of file it is.
+fn elf(low: u8, high: u8 = 0) -> List<u8> {
+  concat(["\u{7f}ELF", [2, 1, 1, 0, 0, 0, 0, 0, 0, 0, 0, 0], [low, high]])
+}
+
+fn lost_line(name: Str) -> Text {
+  "FAIL {name}: it couldn't be started: it has no execute bit\n"
+}
+
+fn skipped_line(name: Str) -> Text {
+  "hubbench: skipping {name}, which isn't an executable file\n"
+}
+
+test "a script that has lost its execute bit fails the run" {
+  with_bench(() => {
+    add_test("good", [])
+    write_file("tests/lost", "#!/bin/sh\nexit 1\n")
+    line = "FAIL lost: it couldn't be started: it has no execute bit\n"
+    expect run_command("tests -d hub.json") == CommandResult {
+      exit_code: 1,
+      stdout: "PASS good (0 messages)\n{line}1 passed, 1 failed\n",
+    }
+
+    expect read_file("transcripts/lost.log") == line and read_file("transcripts/lost.stderr") == ""
+  })
+}
+
+test "a folder whose only test has no execute bit exits with 1, whatever its subfolders hold" {
+  with_bench(() => {
+    write_file("tests/lost", "#!/bin/sh\nexit 0\n")
+    if each(false, true) { write_file("tests/lib/helper.sh", "#!/bin/sh\n") }
+    expect run_command("tests -d hub.json")
+      == CommandResult { exit_code: 1, stdout: "{lost_line("lost")}0 passed, 1 failed\n" }
+  })
+}
+
+test "compiled tests with no execute bit fail too, and their sources are skipped" {
+  with_bench(() => {
+    write_file("tests/reset_pie", elf(3) + [0x3e, 0])
+    write_file("tests/address", elf(2) + [0x3e, 0])
+    write_file("tests/enumerate.py", "#!/usr/bin/env python3\n")
+    write_file("tests/address.c", "#include <stdio.h>\n")
+    lines = ["address", "enumerate.py", "reset_pie"].map(name => lost_line(name)).join("")
+    expect run_command("tests -d hub.json -j 2") == CommandResult {
+      exit_code: 1,
+      stdout: "{lines}0 passed, 3 failed\n",
+      stderr: skipped_line("address.c"),
+    }
+  })
+}
+
+test "object files and core dumps aren't tests" {
+  with_bench(() => {
+    write_file("tests/address.o", elf(1) + [0x3e, 0])
+    write_file("tests/core", elf(4) + [0x3e, 0])
+    write_file("tests/address.c", "#include <stdio.h>\n")
+    expect refusal("tests -d hub.json").ends_with("hubbench: tests has no test binaries\n")
+  })
+}
+
+test "a script is known by its very first two bytes" {
+  with_bench(() => {
+    files = [
+      ("a", ""),
+      ("b", "#"),
+      ("c", "#!"),
+      ("d", " #!/bin/sh\n"),
+      ("e", "# notes\n#!/bin/sh\n"),
+    ]
+    for (name, text) in files { write_file("tests/{name}", text) }
+    expect run_command("tests -d hub.json") == CommandResult {
+      exit_code: 1,
+      stdout: "{lost_line("c")}0 passed, 1 failed\n",
+      stderr: ["a", "b", "d", "e"].map(name => skipped_line(name)).join(""),
+    }
+  })
+}
+
+test "an ELF program is known by all four bytes of its mark, and both of its kind" {
+  with_bench(() => {
+    write_file("tests/cut", elf(2)[..17])
+    write_file("tests/exact", elf(2))
+    write_file("tests/high", elf(2, 1))
+    write_file("tests/magic", elf(2)[..4])
+    write_file("tests/other", elf(2).replace("ELF", "ELG"))
+    expect run_command("tests -d hub.json") == CommandResult {
+      exit_code: 1,
+      stdout: "{lost_line("exact")}0 passed, 1 failed\n",
+      stderr: ["cut", "high", "magic", "other"].map(name => skipped_line(name)).join(""),
     }
   })
 }
