@@ -232,6 +232,82 @@ test "an ELF program is known by all four bytes of its mark, and both of its kin
   })
 }
 
+type Mark = Int where 0 <= it < 4
+type ElfKind = u8 where it <= 4
+
+type Contents =
+  | script(rest: List<u8>)
+  | source(rest: List<u8>)
+  | elf(kind: ElfKind, middle: [u8; 12], rest: List<u8>)
+  | elf_with_wrong_mark(Mark)
+
+fn Contents.bytes(self) -> List<u8> {
+  match self {
+    :script(rest) => concat(["#!", rest])
+    :source(rest) => concat(["#include", rest])
+    :elf(kind, middle, rest) => concat(["\u{7f}ELF", middle, [kind, 0], rest])
+    :elf_with_wrong_mark(at) => {
+      var bytes = elf(2)
+      bytes[at] += 1
+      bytes
+    }
+  }
+}
+
+table Rights | mode: u16 {
+  executable | 0o755
+  readable   | 0o644
+  unreadable | 0o200
+}
+
+type Entry { contents: Contents, rights: Rights, is_linked: Bool }
+type Entries = List<Entry> where it.size <= 6
+
+test "each program in a folder is run or fails the run, and no other file counts" (
+  entries: Entries,
+) {
+  with_bench(() => {
+    add_test("good", [])
+    var stdout = "PASS good (0 messages)\n", stderr = "", passed = 1, failed = 0
+    var logs = List<(Text, Text)>()
+    for at, entry in entries {
+      name = "t{at}"
+      folder = if entry.is_linked { "built" } else { "tests" }
+      write_file("{folder}/{name}", entry.contents.bytes())
+      file_details.chmod("./{folder}/{name}", entry.rights.mode) catch e { panic("{e}") }
+      if entry.is_linked {
+        file_details.make_symlink("../built/{name}", "tests/{name}") catch e { panic("{e}") }
+      }
+
+      // Any of them would pass, if it were run.
+      Exec.register("tests/{name}", Script {})
+
+      if entry.rights is :executable {
+        stdout.add("PASS {name} (0 messages)\n")
+        passed += 1
+      } else if entry.rights is :unreadable or entry.contents is :script(_) | :elf(2 | 3, _, _) {
+        stdout.add(lost_line(name))
+        failed += 1
+        logs.push((name, lost_line(name)))
+        for extension in ["log", "stderr"] { write_file("transcripts/{name}.{extension}", "stale") }
+      } else {
+        stderr.add(skipped_line(name))
+      }
+    }
+
+    expect run_command("tests -d hub.json -j 2") == CommandResult {
+      exit_code: if failed == 0 { 0 } else { 1 },
+      stdout: "{stdout}{passed} passed, {failed} failed\n",
+      stderr,
+    }
+
+    for (name, line) in logs {
+      expect read_file("transcripts/{name}.log") == line
+      expect read_file("transcripts/{name}.stderr") == ""
+    }
+  })
+}
+
 test "a file that anyone may execute gets a result, even if its name is hidden" {
   with_bench(() => {
     add_test("good", [])
