@@ -8,9 +8,6 @@
 - **Does a stall fail the test?** Yes: the message that the hub stalled is one that "broke the
   rules". So that a driver's handling of stalls can be tested too, a test may announce one first.
 - **Does a test that sends nothing pass?** Yes, if it exits with 0. Its line says "0 messages".
-- **Should a file with no execute bit fail the run?** It doesn't: it's skipped, with a line on
-  standard error, so that sources and data can sit beside the tests. But then a run can pass though
-  a test has lost that bit. The alternative is to keep all other files in subfolders.
 - **Is a message that the bench cut off, by killing its test, a truncated one?** Yes. A test that's
   killed in the middle of a long write is reported for that as well as its timeout. The bench can't
   tell it from one that sent too few bytes and hung for a reply, which the alternative would hide.
@@ -28,6 +25,9 @@
 5. Every test binary gets exactly one result, and a timeout or a crash is a failure.
 6. A test that broke a rule never passes, and its result names the first message that did.
 7. Every message is in its test's transcript, and no test sees another's hub.
+8. A run never passes while a script or an ELF program in its folder of tests went unrun.
+9. A file with no execute bit is never run, and its mode is left alone.
+10. Sources and data beside the tests don't fail a run, unless README.md's rule makes them tests.
 
 ## Other rules
 - Results are printed in the order of the tests' names, each as soon as those before it are known.
@@ -36,9 +36,13 @@
 - An `expect_stall` with no message after it fails the test.
 - A device stays in reset until the host ends that, and needs a new reset to change its address.
 - A reset or a `configure` puts the device's endpoints back as the file has them.
-- Any execute bit makes a file a test, and subfolders are ignored. A link counts as what it leads
-  to. A broken link, or a file that can't be looked at, is a test that fails to start. A folder with
-  no tests is an error.
+- Any execute bit makes a regular file a test. A link counts as what it leads to. A broken link, or a
+  file that can't be looked at, is a test that fails to start. A folder with no tests is an error.
+- Files are looked at once, as the run begins. A named pipe or a device is never opened, and only
+  the start of a file with no execute bit is read.
+- A test with no execute bit waits its turn like any other, so after a signal it "wasn't run". Its
+  NAME.log has just its line, and its NAME.stderr is empty. If they can't be written, the line says
+  that too.
 - A test gets no arguments, and runs in the bench's working folder, with its environment, apart from
   variables whose names begin with STET_.
 - At its time limit a test is killed with no warning. Whatever a test started ends with it,

@@ -24,6 +24,17 @@ Each executable file directly in the folder is a test. It passes if it exits wit
 of its messages broke a rule. The bench exits with 0 if all passed, 1 if any failed, and 2 if it
 couldn't begin or couldn't print. Tests run with your rights, and aren't sandboxed.
 
+So that a forgotten `chmod` can't hide a test, a regular file with no execute bit is a test too if:
+- it begins with `#!`, or
+- it's an ELF program: it begins with the bytes 7f 45 4c 46, and those at offsets 16 and 17 are 02 00
+  or 03 00, or
+- it can't be read.
+
+Such a test is never run, and fails with `it couldn't be started: it has no execute bit`. Any other
+file, such as a source, an object file or a core dump, is skipped with a warning. No rule can always
+tell a test from data. This one takes helper scripts and shared libraries for tests, so keep them in
+a subfolder, which the bench ignores.
+
 ## Messages
 A test writes messages to standard output, and reads one reply to each from standard input. Anything
 that it wants to log goes to standard error. Messages and replies have the same form: a code of one

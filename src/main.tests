@@ -263,6 +263,10 @@ table Rights | mode: u16 {
 type Entry { contents: Contents, rights: Rights, is_linked: Bool }
 type Entries = List<Entry> where it.size <= 6
 
+fn link(at: Str, to: Str) {
+  file_details.make_symlink_below(io.Folder.open_to_edit("."), at, to)
+}
+
 test "each program in a folder is run or fails the run, and no other file counts" (
   entries: Entries,
 ) {
@@ -276,7 +280,7 @@ test "each program in a folder is run or fails the run, and no other file counts
       write_file("{folder}/{name}", entry.contents.bytes())
       file_details.chmod("./{folder}/{name}", entry.rights.mode) catch e { panic("{e}") }
       if entry.is_linked {
-        file_details.make_symlink("../built/{name}", "tests/{name}") catch e { panic("{e}") }
+        link("tests/{name}", "../built/{name}") catch e { panic("{e}") }
       }
 
       // Any of them would pass, if it were run.
@@ -305,6 +309,44 @@ test "each program in a folder is run or fails the run, and no other file counts
       expect read_file("transcripts/{name}.log") == line
       expect read_file("transcripts/{name}.stderr") == ""
     }
+  })
+}
+
+test "a test with no execute bit waits its turn, and a signal before then keeps it waiting" {
+  with_bench(() => {
+    for name in ["a", "c"] { write_file("tests/{name}", "#!/bin/sh\n") }
+    add_test("b", [:sleep(1h)])
+    process = start_command("tests -d hub.json -j 1")
+    wait(1s)
+    process.signal(:term)
+    expect process.wait_for_exit(1s) == 143
+    expect process.stdout()
+      == "{lost_line("a")}FAIL b: it was interrupted\nFAIL c: it wasn't run\n0 passed, 3 failed\n"
+    expect read_file("transcripts/c.log") == "FAIL c: it wasn't run\n"
+  })
+}
+
+test "a test that's found with no execute bit isn't run, even if it has one by its turn" {
+  with_bench(() => {
+    add_test("a", [:sleep(2s)])
+    write_file("tests/b", "#!/bin/sh\n")
+    process = start_command("tests -d hub.json -j 1")
+    wait(1s)
+    add_test("b", [])
+    expect process.wait_for_exit(1m) == 1
+    expect process.stdout() == "PASS a (0 messages)\n{lost_line("b")}1 passed, 1 failed\n"
+  })
+}
+
+test "a missing execute bit is still named if the transcript can't be written" {
+  with_bench(() => {
+    write_file("tests/a", "#!/bin/sh\n")
+    write_file("transcripts/a.log/in_the_way", "")
+    expect run_command("tests -d hub.json").stdout.lines() == [
+      "FAIL a: it couldn't be started: it has no execute bit; "
+        + "its transcript couldn't be written: it's a folder",
+      "0 passed, 1 failed",
+    ]
   })
 }
 

@@ -110,6 +110,29 @@ FAIL fails: it exited with code 1
 0 passed, 1 failed
 END
 
+# Programs with no execute bit fail without running, and keep their modes. Only the start of a file
+# is read: these two are a terabyte each, though they take up no room.
+add_test lost/script 'touch ran'
+cp /bin/sh lost/compiled
+chmod 644 lost/script lost/compiled
+ln -s script lost/linked
+cp lost/script lost/huge_script
+truncate -s 1T lost/huge_script lost/huge_data
+ln -s /dev/zero lost/device
+expect_run 1 lost -d hub.json <<'END'
+FAIL compiled: it couldn't be started: it has no execute bit
+FAIL huge_script: it couldn't be started: it has no execute bit
+FAIL linked: it couldn't be started: it has no execute bit
+FAIL script: it couldn't be started: it has no execute bit
+0 passed, 4 failed
+END
+diff - err <<'END'
+hubbench: skipping device, which isn't an executable file
+hubbench: skipping huge_data, which isn't an executable file
+END
+test ! -e ran
+test "$(stat -c %a lost/script)" = 644
+
 # The hubs go on answering while nobody reads the results, which here overfill the pipe.
 long_name=$(printf '%0200d' 0)
 for number in $(seq 400); do add_test "unread/$long_name$number" 'exit 0'; done

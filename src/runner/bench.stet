@@ -12,7 +12,7 @@ import wire/replies { stream_of }
 import ./results { Ending, TestResult }
 import ./scoreboard { Scoreboard }
 import ./session { Session }
-import ./suite { Suite }
+import ./suite { Suite, Test }
 import ./transcript { Transcript }
 
 pub data Plan { suite: Suite, layout: Layout, transcripts: Path, jobs: Size, timeout: Duration }
@@ -46,7 +46,7 @@ type Bench {
 }
   claim @board.slots.size == @plan.suite.tests.size
   claim every key, slot in @board.slots {
-    if slot is :done(outcome) { @plan.suite.tests.get(key) == outcome.name }
+    if slot is :done(outcome) { @plan.suite.tests.get(key)?.name == outcome.name }
   }
 
 // Calls `report` once for each test, in the suite's order, even if the task is canceled. It mustn't
@@ -54,7 +54,7 @@ type Bench {
 pub fn run(take plan: Plan, report: fn(TestResult)) {
   claim deliver.calls.size == old plan.suite.tests.size
   claim before deliver(outcome, _) {
-    (old plan).suite.tests.get(deliver.calls.size) == outcome.name
+    (old plan).suite.tests.get(deliver.calls.size)?.name == outcome.name
   }
 
   board = Scoreboard(plan.suite.tests.size, jobs_that_fit(plan.jobs))
@@ -96,7 +96,7 @@ fn jobs_that_fit(wanted: Size) -> Size {
 fn Bench.round(edit self, report: fn(TestResult)) {
   claim @board.reported == old @board.reported + deliver.calls.size
   claim before deliver(outcome, _) {
-    (old self).plan.suite.tests.get(old @board.reported + deliver.calls.size) == outcome.name
+    (old self).plan.suite.tests.get(old @board.reported + deliver.calls.size)?.name == outcome.name
   }
 
   // What's handed on is the very result that the scoreboard kept.
@@ -134,12 +134,13 @@ fn Bench.start(edit self, key: Size) {
   claim exec.start.calls.size <= 1
 
   // No test passes without running.
-  claim before Scoreboard.finish(_, _, outcome) { outcome.ending is :not_run }
+  claim before Scoreboard.finish(_, _, outcome) { outcome.ending is not :ran(_) }
 
-  name = @plan.suite.tests[key]
+  Test { name, lacks_execute_bit } = @plan.suite.tests[key]
   var transcript = Transcript(@plan.transcripts, name)
-  if @is_stopping or transcript.failure() is not none {
-    return @board.finish(key, transcript.conclude(TestResult { name, ending: :not_run }))
+  if @is_stopping or lacks_execute_bit or transcript.failure() is not none {
+    ending: Ending = if lacks_execute_bit and not @is_stopping { :no_execute_bit } else { :not_run }
+    return @board.finish(key, transcript.conclude(TestResult { name, ending }))
   }
 
   options = exec.Start {
@@ -202,7 +203,7 @@ fn Bench.finish(edit self, key: Size, status: exec.ExitStatus) {
   ended.transcript.record(ended.session.take_transcript())
 
   outcome = TestResult {
-    name: @plan.suite.tests[key],
+    name: @plan.suite.tests[key].name,
     ending: :ran(status),
     message_count: ended.session.referee.message_count,
     breach: ended.session.referee.first_breach,

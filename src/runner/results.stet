@@ -6,7 +6,7 @@ import printf
 import unix
 import ./referee { Breach }
 
-pub type Ending = ran(exec.ExitStatus) | not_run
+pub type Ending = ran(exec.ExitStatus) | not_run | no_execute_bit
 
 pub data TestResult {
   name: Text,
@@ -36,7 +36,12 @@ pub fn TestResult.has_passed(self) -> Bool {
 }
 
 fn Ending.problem(self) -> Text? {
-  :ran(status) = self else return "it wasn't run"
+  status = match self {
+    :ran(status) => status
+    :not_run => return "it wasn't run"
+    :no_execute_bit => return "it couldn't be started: it has no execute bit"
+  }
+
   match status {
     :exited(0) => none
     :exited(code) => "it exited with code {code}"

@@ -12,6 +12,7 @@ test line_for {
   :ran(:failed(:missing))  => "FAIL t: it couldn't be started: no such file or folder"
   :ran(:failed(:canceled)) => "FAIL t: it was interrupted"
   :not_run                 => "FAIL t: it wasn't run"
+  :no_execute_bit          => "FAIL t: it couldn't be started: it has no execute bit"
 }
 
 test "a breach fails a test that exits with 0, and is named before a crash" {
