@@ -69,3 +69,23 @@ for results_before in range(1, 20, 4):
             f"FAIL {name}: it wasn't run\n",
         ], f"it printed {line}"
         assert Path("transcripts", f"{name}.log").read_text() == line
+
+# Tests with no execute bit need no process, but a signal is still noticed in a long row of them.
+os.mkdir("lost")
+names = [f"{number:04}" for number in range(10000)]
+for name in names:
+    Path("lost", name).write_text("#!/bin/sh\n")
+
+command = [os.environ["PROGRAM"], "lost", "-d", "hub.json"]
+with subprocess.Popen(command, stdout=subprocess.PIPE, text=True) as bench:
+    lines = [bench.stdout.readline()]
+    bench.terminate()
+    lines += bench.stdout.readlines()
+
+reached = sum("no execute bit" in line for line in lines)
+assert 0 < reached < len(names), f"{reached} tests had their turn before the signal was noticed"
+assert lines == (
+    [f"FAIL {name}: it couldn't be started: it has no execute bit\n" for name in names[:reached]]
+    + [f"FAIL {name}: it wasn't run\n" for name in names[reached:]]
+    + [f"0 passed, {len(names)} failed\n"]
+)

@@ -121,8 +121,10 @@ fn deliver(outcome: TestResult, report: fn(TestResult)) { report(outcome) }
 
 // Waits for news of a test, or only looks for some if there's work to get back to.
 fn Bench.wait(edit self) {
-  if @processes.is_empty() { return }
-  if @board.can_start() or @running.any((_, running) => running.is_ready()) {
+  if @processes.is_empty() {
+    // Tests that end without a process mustn't hold up the printing, or keep a signal unnoticed.
+    _ = tasks.yield_now()
+  } else if @board.can_start() or @running.any((_, running) => running.is_ready()) {
     _ = tasks.yield_now()
     tasks.limit_waits(0s, () => @processes.wait())
   } else {
