@@ -493,6 +493,34 @@ test "a test's files have just what it did in this run, or its result says that 
   })
 }
 
+test "all that a test logs is kept, whatever it has sent and however it ends" {
+  sent = each(
+    concat([reset]),
+    concat([set_address]),
+    concat([expect_stall]),
+    concat([reset[..2]]),
+    concat(["unknown"]),
+    concat([[0x03, 0x7f, 0x7f]]),
+    concat(List.filled(100, reset)),
+  )
+
+  (last_sleep, code) = each((0s, 0), (0s, 3), (1h, 0))
+  with_bench(() => {
+    steps: List<ScriptStep> = [
+      :stderr("before\n"),
+      send(sent),
+      :stderr("at once\n"),
+      :sleep(1s),
+      :stderr("later\n"),
+      :sleep(last_sleep),
+    ]
+
+    add_test("a", steps, code)
+    _ = run_command("tests -d hub.json")
+    expect read_file("transcripts/a.stderr") == "before\nat once\nlater\n"
+  })
+}
+
 fn refusal(arguments: Str) -> Text {
   finished = run_command(arguments)
   expect finished.exit_code == 2 and finished.stdout == ""

@@ -77,6 +77,14 @@ add_test logs/a 'echo one >&2; echo two > /dev/stderr; echo three >&2'
 "$PROGRAM" logs -d hub.json > out
 printf 'one\ntwo\nthree\n' | diff - transcripts/a.stderr
 
+# So is what it logs after a malformed message, which is when its author needs it most.
+add_test garbles/a 'printf "\377\000\000"; cat > /dev/null; echo "no reply" >&2'
+expect_run 1 garbles -d hub.json <<'END'
+FAIL a: message 1 (starting ff0000) has an unknown code
+0 passed, 1 failed
+END
+echo "no reply" | diff - transcripts/a.stderr
+
 # Links and odd names. A test called "false" mustn't be looked up in PATH.
 add_test elsewhere/real 'exit 0'
 add_test 'odd/-a b' 'exit 0'
