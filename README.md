@@ -106,14 +106,17 @@ and read-only unless the file says otherwise.
 - If the run comes to an end, each test that was found has had exactly one result handed on for
   printing, under its own name and in order. It's the result that was kept when the test ended. None
   is started twice.
+- A test that was found to have no execute bit is never started, and never passes.
 
 **Where the proofs stop.** They say what a call has done if it returns. Only the decoder and the hub
 are proved not to panic, and nothing proves that a run ends. These are only tested:
-- Finding the binaries, reading the file of descriptors, and giving each test a new hub from it.
+- Finding the tests, which includes telling them from data and seeing which have no execute bit.
+- Reading the file of descriptors, and giving each test a new hub from it.
 - Starting, timing and killing the processes, noticing how each ends, and handling signals.
+- That no test fails because the others have used up the open files.
 - Passing each test's output to its own hub, offering it waiting replies again, and the pipes.
 - That a payload's limit is 1,024 bytes. The proofs take that number from the code.
-- Transcripts, and the reason that's given for a stall.
+- Transcripts, that NAME.stderr has all that its test logged, and the reason that's given for a stall.
 - That a result which is handed on gets printed, the printed lines and the bench's exit code.
 
 That only a running test gets a result is checked on every call, and the bench panics otherwise.

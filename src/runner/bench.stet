@@ -49,12 +49,29 @@ type Bench {
     if slot is :done(outcome) { @plan.suite.tests.get(key)?.name == outcome.name }
   }
 
+  // A test with no execute bit is never among those that are running, or those that have run.
+  claim every key, test in @plan.suite.tests {
+    if test.lacks_execute_bit {
+      not @running.has(key) and @board.slots[key] is not :done(TestResult { ending: :ran(_), .. })
+    }
+  }
+
 // Calls `report` once for each test, in the suite's order, even if the task is canceled. It mustn't
 // wait, since no hub answers meanwhile.
 pub fn run(take plan: Plan, report: fn(TestResult)) {
   claim deliver.calls.size == old plan.suite.tests.size
   claim before deliver(outcome, _) {
     (old plan).suite.tests.get(deliver.calls.size)?.name == outcome.name
+  }
+
+  // What `start` claims would be no use if there were another way to start a test.
+  claim never uses exec.start except [Bench.start]
+
+  // A test that has lost its execute bit is never said to have run, and so can't pass.
+  claim before deliver(outcome, _) {
+    if outcome.ending is :ran(_) {
+      not (old plan).suite.tests[deliver.calls.size].lacks_execute_bit
+    }
   }
 
   board = Scoreboard(plan.suite.tests.size, jobs_that_fit(plan.jobs))
@@ -99,6 +116,12 @@ fn Bench.round(edit self, report: fn(TestResult)) {
     (old self).plan.suite.tests.get(old @board.reported + deliver.calls.size)?.name == outcome.name
   }
 
+  claim before deliver(outcome, _) {
+    if outcome.ending is :ran(_) {
+      not (old self).plan.suite.tests[old @board.reported + deliver.calls.size].lacks_execute_bit
+    }
+  }
+
   // What's handed on is the very result that the scoreboard kept.
   claim before deliver(outcome, _) { last Scoreboard.report_next returned some(outcome) }
 
@@ -134,6 +157,8 @@ fn Bench.wait(edit self) {
 
 fn Bench.start(edit self, key: Size) {
   claim exec.start.calls.size <= 1
+  claim if old @plan.suite.tests[key].lacks_execute_bit { exec.start never called }
+  claim before Suite.command(_, named) { named == (old self).plan.suite.tests[key].name }
 
   // No test passes without running.
   claim before Scoreboard.finish(_, _, outcome) { outcome.ending is not :ran(_) }
