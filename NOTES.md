@@ -11,12 +11,28 @@
 8. A run never passes while a script or an ELF program in its folder of tests went unrun.
 9. A file with no execute bit is never run, and its mode is left alone.
 10. Sources and data beside the tests don't fail a run, unless README.md's rule makes them tests.
+11. An unplugged device never answers, and no device is on two ports. Wherever it's plugged in next,
+    it gets no address until it has been reset there.
+12. A stall is excused only if a fault made it, or it's for a device that left before the driver
+    could know. So a driver's own mistake still fails its test.
+13. A message that a fault stalls leaves its device's state, address and data as they were. A stalled
+    reset isn't a reset.
+14. A test never passes if an unplug or a fault that it set up never took effect.
 
 ## Other rules
 - Results are printed in the order of the tests' names, each as soon as those before it are known.
 - A test goes on after a stall. If it then crashes, times out or exits with an error, its line says
   that too.
 - An `expect_stall` with no message after it fails the test.
+- An excused stall uses up an `expect_stall` just before it, and is still shown as excused.
+- A fault that's replaced, cleared or forgotten before it has made a stall never took effect. One
+  stall is enough, whatever its count. A reset or a `configure` leaves a device's faults in place.
+- Trouble that never came is named beside a crash, a timeout or an exit code. Any other broken rule,
+  even by a later message, is named in its place.
+- A device leaves after the reply to the message that ends its delay. So if that's a `get_changes`,
+  a `get_status` or a `reset`, the driver couldn't know from it, and the excuse begins afterward.
+- `get_changes` lists a port once, even if it has the same device again by then.
+- A `port` of `null` in the file of descriptors is the same as none.
 - A test that sends nothing passes if it exits with 0. Its line says "0 messages".
 - A device stays in reset until the host ends that, and needs a new reset to change its address.
 - A reset or a `configure` puts the device's endpoints back as the file has them.
