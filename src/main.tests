@@ -544,6 +544,31 @@ test "a run that can't begin exits with 2, and says why" {
   })
 }
 
+fn on_port(port: Int) -> Text {
+  `{"port":` + "{port}" + `,"descriptor":"","configurations":[]}`
+}
+
+test "a file may have unplugged devices, up to 255 in all, but none on port 0" {
+  spare = `{"descriptor":"","configurations":[]}`
+  (ports, listed, is_accepted) = each(
+    (1, "{spare},{on_port(1)},{spare}", true),
+    (2, "{on_port(2)}{",{spare}".repeat(254)}", true),
+    (2, "{on_port(2)}{",{spare}".repeat(255)}", false),
+    (2, "{spare},{on_port(0)}", false),
+  )
+
+  with_bench(() => {
+    write_file("hub.json", "\{\"ports\":{ports},\"devices\":[{listed}]}")
+    write_file("tests/lost", "#!/bin/sh\n")
+    if is_accepted {
+      expect run_command("tests -d hub.json")
+        == CommandResult { exit_code: 1, stdout: "{lost_line("lost")}0 passed, 1 failed\n" }
+    } else {
+      expect refusal("tests -d hub.json").starts_with("hubbench: hub.json: ")
+    }
+  })
+}
+
 test "two runs can't share a folder of transcripts" {
   with_bench(() => {
     add_test("slow", [:sleep(5s)])

@@ -1,22 +1,31 @@
-// The file of descriptors, which says what's plugged into a hub.
+// The file of descriptors, which says what devices a hub has, and where they begin.
 pub module
 
 import codec
 import json { Json }
 import wire/messages { Payload }
 
-pub data Layout { ports: PortCount, devices: List<Device> }
-  where devices.all(device => 1 <= device.port <= ports),
+pub data Layout { ports: PortCount, devices: Devices }
+  where devices.all(device => device.port is not some(port) or 1 <= port <= ports),
     "has a device on a port that the hub lacks",
-    Set.of(devices.map(device => device.port)).size == devices.size, "has two devices on one port"
+    have_own_ports(devices), "has two devices on one port"
+
+fn have_own_ports(devices: [Device]) -> Bool {
+  every at, device in devices {
+    every earlier in 0..at { device.port is none or devices[earlier].port != device.port }
+  }
+}
 
 pub Layout is Json
 
 pub type PortCount = u8 where it >= 1
 
+// They're numbered from 1, and a message names one in a byte.
+pub type Devices = List<Device> where it.size <= 255
+
 // The hub passes descriptors on without reading them, so they can be in any format, or broken on
-// purpose. Configurations are numbered from 1.
-pub data Device { port: u8, descriptor: Hex, configurations: Configurations }
+// purpose. Configurations are numbered from 1. A device with no port begins unplugged.
+pub data Device { port: u8?, descriptor: Hex, configurations: Configurations }
 
 pub type Configurations = List<Configuration> where it.size <= 255
 

@@ -77,3 +77,17 @@ test "a misspelled name is refused" {
   misspelled = `[{"descriptor": "", "endpoint": []}]`
   expect problem_with(hub_with([plain.replace("[]", misspelled)])).contains("endpoint")
 }
+
+const unplugged = `{"descriptor": "", "configurations": []}`
+
+test "any number of devices may have no port, and they keep their place in the file" {
+  layout = parse(hub_with([unplugged, plain, unplugged, plain.replace("1", "null")]))
+  expect layout.devices.map(device => device.port) == [none, 1, none, none]
+  expect problem_with(hub_with([plain, unplugged, plain])).contains("two devices on one port")
+  expect problem_with(hub_with([unplugged, plain.replace("1", "0")])).contains("the hub lacks")
+}
+
+test "a file has no more devices than a message can name" {
+  expect problem_with(hub_with(List.filled(255, unplugged))) == "none"
+  expect problem_with(hub_with(List.filled(256, unplugged))).starts_with(`"devices": `)
+}

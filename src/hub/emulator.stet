@@ -3,7 +3,7 @@ pub module
 
 import wire/messages { Message, Payload }
 import wire/replies { PortState, Reply }
-import ./descriptors { Configuration, Device, Endpoint, Hex, Layout }
+import ./descriptors { Configuration, Device, Devices, Endpoint, Hex, Layout }
 
 type Address = u8 where 1 <= it <= 127
 
@@ -29,7 +29,7 @@ pub table Refusal       | description: Str {
 type Stage = attached | reset | default | addressed(Address) | configured(Address, List<Endpoint>)
 
 // A port that has a device.
-type Slot { device: Device, stage: Stage }
+type Slot { device_number: u8, stage: Stage }
 
 fn Slot.address(self) -> Address? {
   match @stage {
@@ -38,7 +38,21 @@ fn Slot.address(self) -> Address? {
   }
 }
 
-pub type Hub { pub readonly port_count: u8, slots: Map<u8, Slot> }
+pub type Hub {
+  pub readonly port_count: u8,
+  // All the file's devices. Those that no slot names are unplugged.
+  pub readonly devices: Devices,
+  slots: Map<u8, Slot>,
+}
+  claim every _, slot in @slots { 1 <= slot.device_number <= @devices.size }
+
+  // No device is on two ports.
+  claim every port, slot in @slots {
+    every other_port, other in @slots {
+      port == other_port or slot.device_number != other.device_number
+    }
+  }
+
   // No two devices share an address.
   claim every port, slot in @slots {
     every other_port, other in @slots {
@@ -50,15 +64,23 @@ pub fn Hub.new(layout: Layout) -> Hub {
   claim every port: u8 { result.state(port) is :empty | :attached }
 
   // It has the layout's ports and devices, and no others.
-  claim result.port_count == layout.ports
-  claim every device in layout.devices { result.device(device.port) == device }
+  claim result.port_count == layout.ports and result.devices == layout.devices
+  claim every device in layout.devices {
+    if device.port is some(port) { result.device(port) == device }
+  }
+
   claim every port: u8 {
     result.state(port) is :empty or any device in layout.devices { device.port == port }
   }
 
   var slots = Map<u8, Slot>()
-  for device in layout.devices { slots[device.port] = Slot { device, stage: :attached } }
-  Hub { port_count: layout.ports, slots }
+  for at, device in layout.devices {
+    if device.port is some(port) {
+      slots[port] = Slot { device_number: u8(at + 1), stage: :attached }
+    }
+  }
+
+  Hub { port_count: layout.ports, devices: layout.devices, slots }
 }
 
 pub fn Hub.state(self, port: u8) -> PortState {
@@ -86,7 +108,9 @@ pub spec fn Hub.is_configured(self, address: u8) -> Bool {
   any port: u8 { @state(port) is :configured and @address(port) == address }
 }
 
-pub spec fn Hub.device(self, port: u8) -> Device? { @slots.get(port)?.device }
+pub spec fn Hub.device_number(self, port: u8) -> u8? { @slots.get(port)?.device_number }
+
+pub spec fn Hub.device(self, port: u8) -> Device? { @devices.get((try @device_number(port)) - 1) }
 
 // One of the configurations that the file gives the port's device.
 pub spec fn Hub.configuration(self, port: u8, number: u8) -> Configuration? {
@@ -277,7 +301,7 @@ fn Hub.set_address(edit self, port: u8, number: u8) {
 // Index 0 is the device's own descriptor, and the rest are its configurations'.
 fn Hub.descriptor(self, port: u8, index: u8) -> Payload {
   @check_awake(port)
-  device = @slots[port].device
+  device = @devices[@slots[port].device_number - 1]
   if index == 0 { return device.descriptor.bytes }
   configuration = device.configurations.get(index - 1) else fail Refusal.no_such_descriptor
   configuration.descriptor.bytes
@@ -287,8 +311,8 @@ fn Hub.configure(edit self, port: u8, number: u8) {
   @check_awake(port)
   slot = @slots[port]
   address = slot.address() else fail Refusal.no_address
-  configuration =
-    slot.device.configurations.get(Int(number) - 1) else fail Refusal.no_such_configuration
+  device = @devices[slot.device_number - 1]
+  configuration = device.configurations.get(Int(number) - 1) else fail Refusal.no_such_configuration
   @slots[port].stage = :configured(address, configuration.endpoints)
 }
 
