@@ -23,6 +23,9 @@ pub table Refusal       | description: Str {
   not_configured        | "the address isn't configured"
   no_such_endpoint      | "the configuration has no such endpoint"
   not_writable          | "the endpoint isn't writable"
+  port_in_use           | "the port already has a device"
+  no_such_device        | "there's no such device"
+  already_plugged       | "the device is already plugged in"
 }
 
 // Only a configured device has endpoints, so there's no data for any other to give.
@@ -43,6 +46,8 @@ pub type Hub {
   // All the file's devices. Those that no slot names are unplugged.
   pub readonly devices: Devices,
   slots: Map<u8, Slot>,
+  // Whether each port has gained or lost a device since the last `get_changes`.
+  pub readonly has_changed: [Bool; 256],
 }
   claim every _, slot in @slots { 1 <= slot.device_number <= @devices.size }
 
@@ -73,14 +78,19 @@ pub fn Hub.new(layout: Layout) -> Hub {
     result.state(port) is :empty or any device in layout.devices { device.port == port }
   }
 
-  var slots = Map<u8, Slot>()
+  claim every port: u8 {
+    result.has_changed[port] == (result.state(port) is not :empty)
+  }
+
+  var slots = Map<u8, Slot>(), has_changed = [false; 256]
   for at, device in layout.devices {
     if device.port is some(port) {
       slots[port] = Slot { device_number: u8(at + 1), stage: :attached }
+      has_changed[port] = true
     }
   }
 
-  Hub { port_count: layout.ports, devices: layout.devices, slots }
+  Hub { port_count: layout.ports, devices: layout.devices, slots, has_changed }
 }
 
 pub fn Hub.state(self, port: u8) -> PortState {
@@ -130,7 +140,7 @@ pub spec fn numbered(endpoints: [Endpoint], number: u8) -> Endpoint? {
 // Whether README.md's table of messages lets the hub carry this one out.
 pub spec fn Hub.allows(self, message: Message) -> Bool {
   match message {
-    :count_ports | :expect_stall => true
+    :count_ports | :get_changes | :expect_stall => true
     :get_status(port) => 1 <= port <= @port_count
     :reset(port) => @state(port) is not :empty
     :end_reset(port) => @state(port) is :reset
@@ -146,6 +156,10 @@ pub spec fn Hub.allows(self, message: Message) -> Bool {
     :write(address, number, _) => any port: u8 {
       @address(port) == address and @endpoint(port, number)?.writable == true
     }
+    :plug(port, number) => 1 <= port <= @port_count
+      and @state(port) is :empty
+      and 1 <= number <= @devices.size
+      and every other: u8 { @device_number(other) != number }
   }
 }
 
@@ -157,6 +171,9 @@ pub spec fn Hub.replies_with(self, message: Message, reply: Reply) -> Bool {
     :get_descriptor(port, 0) => reply is :data(bytes) and @device(port)?.descriptor.bytes == bytes
     :get_descriptor(port, index) =>
       reply is :data(bytes) and @configuration(port, index)?.descriptor.bytes == bytes
+    :get_changes => reply is :data(ports)
+      and (every at in 1..ports.size { ports[at - 1] < ports[at] })
+      and every port: u8 { ports.has(port) == @has_changed[port] }
     :read(address, number) => reply is :data(bytes) and every port: u8 {
       if @address(port) == address { @endpoint(port, number)?.data.bytes == bytes }
     }
@@ -165,7 +182,8 @@ pub spec fn Hub.replies_with(self, message: Message, reply: Reply) -> Bool {
       | :set_address(_, _)
       | :configure(_, _)
       | :write(_, _, _)
-      | :expect_stall => reply is :ack
+      | :expect_stall
+      | :plug(_, _) => reply is :ack
   }
 }
 
@@ -181,6 +199,7 @@ pub fn Hub.handle(edit self, message: Message) -> Reply fails Refusal {
       :end_reset(port) => @state(port) is :default
       :set_address(port, _) => @state(port) is :addressed
       :configure(port, _) => @state(port) is :configured
+      :plug(port, number) => @state(port) is :attached and @device_number(port) == number
       else => true
     }
   }
@@ -202,7 +221,17 @@ pub fn Hub.handle(edit self, message: Message) -> Reply fails Refusal {
     }
   }
 
-  claim @port_count == old @port_count and every port: u8 { @device(port) == old @device(port) }
+  claim @port_count == old @port_count and @devices == old @devices
+
+  // Only a `plug` changes which device is on a port, and only a `get_changes` forgets that.
+  claim every port: u8 {
+    if succeeds and message is :plug(named, _) and named == port {
+      @has_changed[port]
+    } else {
+      @device_number(port) == old @device_number(port)
+        and @has_changed[port] == (old @has_changed[port] and message is not :get_changes)
+    }
+  }
 
   claim if message is :set_address(port, address) {
     succeeds
@@ -214,7 +243,8 @@ pub fn Hub.handle(edit self, message: Message) -> Reply fails Refusal {
   // Each state has one way in. So a port is only ever in `default` after its own reset.
   claim every port: u8 {
     @state(port) == old @state(port) or match @state(port) {
-      :empty | :attached => false
+      :empty => false
+      :attached => message is :plug(named, _) and named == port and old @state(port) is :empty
       :reset => message == :reset(port)
       :default => message == :end_reset(port) and old @state(port) is :reset
       :addressed => message is :set_address(named, _) and named == port
@@ -241,12 +271,14 @@ pub fn Hub.handle(edit self, message: Message) -> Reply fails Refusal {
     :count_ports => return :ports(@port_count)
     :get_status(port) => return @status(port)
     :get_descriptor(port, index) => return :data(@descriptor(port, index))
+    :get_changes => return :data(@take_changes())
     :read(address, endpoint) => return :data(@read(address, endpoint))
     :reset(port) => @reset(port)
     :end_reset(port) => @end_reset(port)
     :set_address(port, address) => @set_address(port, address)
     :configure(port, configuration) => @configure(port, configuration)
     :write(address, endpoint, payload) => @write(address, endpoint, payload)
+    :plug(port, device) => @plug(port, device)
     :expect_stall => {}  // It's meant for the bench, and means nothing to the hub.
   }
 
@@ -266,6 +298,25 @@ fn Hub.check_device(self, port: u8) {
 fn Hub.status(self, port: u8) -> Reply {
   @check_port(port)
   :status(@state(port), @address(port))
+}
+
+fn Hub.take_changes(edit self) -> Payload {
+  var ports = List<u8>()
+  for port, has_changed in @has_changed {
+    if has_changed { ports.push(u8(port)) }
+  }
+
+  @has_changed = [false; 256]
+  ports
+}
+
+fn Hub.plug(edit self, port: u8, device_number: u8) {
+  @check_port(port)
+  if @slots.has(port) { fail Refusal.port_in_use }
+  if not 1 <= device_number <= @devices.size { fail Refusal.no_such_device }
+  if @slots.any((_, slot) => slot.device_number == device_number) { fail Refusal.already_plugged }
+  @slots[port] = Slot { device_number, stage: :attached }
+  @has_changed[port] = true
 }
 
 // This also frees the device's address, and forgets what was written to it.

@@ -1,4 +1,4 @@
-// Ports 1 and 2 have devices, and port 3 is empty.
+// Ports 1 and 2 have devices, and port 3 is empty. Device 3 is unplugged.
 const devices: [u8] = embed "three_ports.json"
 
 fn hub_after(messages: [Message]) -> Hub {
@@ -57,6 +57,8 @@ test verdicts_by_state {
   :configure(1, 1)      => "not_reset in_reset no_address ok ok"
   :read(9, 2)           => "not_configured not_configured not_configured not_configured ok"
   :write(9, 2, [])      => "not_configured not_configured not_configured not_configured ok"
+  :get_changes          => "ok ok ok ok ok"
+  :plug(3, 3)           => "ok ok ok ok ok"
   :expect_stall         => "ok ok ok ok ok"
 }
 
@@ -137,6 +139,27 @@ test "a configure puts the endpoints back, even if the configuration is the same
   expect reply_to(written + [:configure(1, 1), :read(9, 2)]) == :data([0xbb])
   expect reply_to(written + [:configure(1, 2), :configure(1, 1), :read(9, 2)]) == :data([0xbb])
   expect reply_to(written + [:configure(1, 1), :read(10, 2)]) == :data([2])
+}
+
+test "a device that's plugged in is attached, and needs a reset" {
+  plugged: List<Message> = [:plug(3, 3)]
+  expect reply_to(plugged + [:get_status(3)]) == :status(:attached, 0)
+  expect reply_to(plugged + [:set_address(3, 9)]) fails :not_reset
+  expect reply_to(plugged + woken(3) + [:get_descriptor(3, 0)]) == :data([0xd3])
+}
+
+test "a plug needs an empty port and an unplugged device" {
+  expect reply_to([:plug(each(0, 4), 3)]) fails :no_such_port
+  expect reply_to([:plug(1, 3)]) fails :port_in_use
+  expect reply_to([:plug(3, each(0, 4))]) fails :no_such_device
+  expect reply_to([:plug(3, 2)]) fails :already_plugged
+}
+
+test "get_changes lists each change once, and at first the ports that began with a device" {
+  expect reply_to([:get_changes]) == :data([1, 2])
+  expect reply_to([:plug(3, 3), :get_changes]) == :data([1, 2, 3])
+  expect reply_to([:get_changes, :plug(3, 3), :get_status(3), :get_changes]) == :data([3])
+  expect reply_to([Message.get_changes] + configured(1, 9) + [:get_changes]) == :data([])
 }
 
 // With so few values, generated steps often meet on one port or address.

@@ -156,9 +156,11 @@ fn encode(message: Message) -> List<u8> {
     :set_address(port, address) => (0x05, [port, address])
     :get_descriptor(port, index) => (0x06, [port, index])
     :configure(port, configuration) => (0x07, [port, configuration])
+    :get_changes => (0x08, [])
     :read(address, endpoint) => (0x10, [address, endpoint])
     :write(address, endpoint, payload) => (0x11, concat([[address, endpoint], payload]))
     :expect_stall => (0x20, [])
+    :plug(port, device) => (0x22, [port, device])
   }
 
   concat([[code], u16(body.size).be_bytes(), body])

@@ -21,9 +21,11 @@ pub type Message =
   | set_address(port: u8, address: u8)
   | get_descriptor(port: u8, index: u8)
   | configure(port: u8, configuration: u8)
+  | get_changes
   | read(address: u8, endpoint: u8)
   | write(address: u8, endpoint: u8, payload: Payload)
   | expect_stall
+  | plug(port: u8, device: u8)
 
 internal table Kind | code: u8 | min_body: u16 | max_body: u16 {
   count_ports       | 0x01     | 0             | 0
@@ -33,9 +35,11 @@ internal table Kind | code: u8 | min_body: u16 | max_body: u16 {
   set_address       | 0x05     | 2             | 2
   get_descriptor    | 0x06     | 2             | 2
   configure         | 0x07     | 2             | 2
+  get_changes       | 0x08     | 0             | 0
   read              | 0x10     | 2             | 2
   write             | 0x11     | 2             | 2 + max_payload_size
   expect_stall      | 0x20     | 0             | 0
+  plug              | 0x22     | 2             | 2
 }
 
 pub table DecodeError | description: Str {
@@ -54,12 +58,14 @@ pub spec fn bytes_of(message: Message) -> [u8] {
     :set_address(port, address) => [0x05, 0, 2, port, address]
     :get_descriptor(port, index) => [0x06, 0, 2, port, index]
     :configure(port, configuration) => [0x07, 0, 2, port, configuration]
+    :get_changes => [0x08, 0, 0]
     :read(address, endpoint) => [0x10, 0, 2, address, endpoint]
     :write(address, endpoint, payload) => {
       size = payload.size + 2
       [0x11, u8(size / 256), u8(size % 256), address, endpoint] + payload
     }
     :expect_stall => [0x20, 0, 0]
+    :plug(port, device) => [0x22, 0, 2, port, device]
   }
 }
 
@@ -107,9 +113,11 @@ pub fn decode(bytes: [u8]) -> Message fails DecodeError {
     :set_address => :set_address(body[0], body[1])
     :get_descriptor => :get_descriptor(body[0], body[1])
     :configure => :configure(body[0], body[1])
+    :get_changes => :get_changes
     :read => :read(body[0], body[1])
     :write => :write(body[0], body[1], copy body[2..])
     :expect_stall => :expect_stall
+    :plug => :plug(body[0], body[1])
   }
 }
 
@@ -177,9 +185,11 @@ pub fn Message.describe(self) -> Text {
     :set_address(port, address) => "set_address port={port} address={address}"
     :get_descriptor(port, index) => "get_descriptor port={port} index={index}"
     :configure(port, configuration) => "configure port={port} configuration={configuration}"
+    :get_changes => "get_changes"
     :read(address, endpoint) => "read address={address} endpoint={endpoint}"
     :write(address, endpoint, payload) =>
       "write address={address} endpoint={endpoint} payload={codec.hex(payload)}"
     :expect_stall => "expect_stall"
+    :plug(port, device) => "plug port={port} device={device}"
   }
 }

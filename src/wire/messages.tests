@@ -6,10 +6,12 @@ test decode {
   [0x05, 0, 2, 4, 200]        => :set_address(4, 200)
   [0x06, 0, 2, 4, 1]          => :get_descriptor(4, 1)
   [0x07, 0, 2, 4, 1]          => :configure(4, 1)
+  [0x08, 0, 0]                => :get_changes
   [0x10, 0, 2, 9, 1]          => :read(9, 1)
   [0x11, 0, 2, 9, 1]          => :write(9, 1, [])
   [0x11, 0, 4, 9, 1, 254, 10] => :write(9, 1, [254, 10])
   [0x20, 0, 0]                => :expect_stall
+  [0x22, 0, 2, 4, 1]          => :plug(4, 1)
 }
 
 test "a message that ends early is truncated" {
