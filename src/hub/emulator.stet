@@ -26,6 +26,7 @@ pub table Refusal       | description: Str {
   port_in_use           | "the port already has a device"
   no_such_device        | "there's no such device"
   already_plugged       | "the device is already plugged in"
+  already_leaving       | "the port already has an unplug waiting"
 }
 
 // Only a configured device has endpoints, so there's no data for any other to give.
@@ -142,7 +143,7 @@ pub spec fn Hub.allows(self, message: Message) -> Bool {
   match message {
     :count_ports | :get_changes | :expect_stall => true
     :get_status(port) => 1 <= port <= @port_count
-    :reset(port) => @state(port) is not :empty
+    :reset(port) | :unplug(port, _) => @state(port) is not :empty
     :end_reset(port) => @state(port) is :reset
     :set_address(port, address) =>
       @state(port) is :default and 1 <= address <= 127 and not @is_in_use(address)
@@ -183,6 +184,7 @@ pub spec fn Hub.replies_with(self, message: Message, reply: Reply) -> Bool {
       | :configure(_, _)
       | :write(_, _, _)
       | :expect_stall
+      | :unplug(_, _)
       | :plug(_, _) => reply is :ack
   }
 }
@@ -278,11 +280,25 @@ pub fn Hub.handle(edit self, message: Message) -> Reply fails Refusal {
     :set_address(port, address) => @set_address(port, address)
     :configure(port, configuration) => @configure(port, configuration)
     :write(address, endpoint, payload) => @write(address, endpoint, payload)
+    :unplug(port, _) => @check_device(port)  // It's for the rig to say when the device leaves.
     :plug(port, device) => @plug(port, device)
     :expect_stall => {}  // It's meant for the bench, and means nothing to the hub.
   }
 
   :ack
+}
+
+// A device that has left its port, and the address that it had.
+pub data Departure { port: u8, address: u8? }
+
+// Only a slot has a state, an address and written data, so they all go with it.
+pub fn Hub.remove(edit self, port: u8) -> Departure {
+  require @state(port) is not :empty
+
+  address = @slots[port].address()
+  @slots.swap_remove(port)
+  @has_changed[port] = true
+  Departure { port, address }
 }
 
 fn Hub.check_port(self, port: u8) {

@@ -3,7 +3,8 @@ pub module
 
 import codec
 import hub/descriptors { Layout }
-import hub/emulator { Hub, Refusal }
+import hub/emulator { Departure, Refusal }
+import hub/rig { Rig }
 import wire/messages { DecodeError, Message }
 import wire/replies { Reply }
 
@@ -28,7 +29,7 @@ pub fn Breach.describe(self) -> Text {
   }
 }
 
-pub data Answer { reply: Reply, refusal: Refusal? }
+pub data Answer { reply: Reply, refusal: Refusal?, departures: List<Departure> = [] }
 
 // Whether the message at this position comes just after an `expect_stall`.
 spec fn is_announced(heard: [Message], at: Int) -> Bool { heard.get(at - 1) == :expect_stall }
@@ -53,7 +54,7 @@ spec fn is_first_breach(breach: Breach, heard: [Message], replies: [Reply]) -> B
 }
 
 pub type Referee {
-  hub: Hub,
+  rig: Rig,
   expects_stall: Bool = false,
   pub readonly message_count: Int = 0,
   pub readonly first_breach: Breach? = none,
@@ -69,7 +70,7 @@ pub type Referee {
 
   // No address was ever accepted for a port that the test hadn't reset.
   claim every port: u8 {
-    @hub.state(port) is :empty | :attached or @heard.has(:reset(port))
+    @rig.hub.state(port) is :empty | :attached or @heard.has(:reset(port))
   }
   claim every at, message in @heard {
     if message is :set_address(port, _) and @replies.get(at) != :stall {
@@ -78,7 +79,7 @@ pub type Referee {
   }
 
   // The hub only changes when it hears a message.
-  claim every method { @heard.size > old @heard.size or identical(@hub, old @hub) }
+  claim every method { @heard.size > old @heard.size or identical(@rig, old @rig) }
 
   // Nothing that a test does later replaces its first breach, or clears it.
   claim every method {
@@ -93,30 +94,31 @@ pub spec fn Referee.has_kept_rules(self) -> Bool {
 pub spec fn Referee.is_owed_stall(self) -> Bool { @heard.last() == :expect_stall }
 
 pub fn Referee.new(layout: Layout) -> Referee {
-  claim identical(result.hub, Hub(layout)) and result.heard == [] and result.first_breach is none
+  claim identical(result.rig, Rig(layout)) and result.heard == [] and result.first_breach is none
 
-  Referee { hub: Hub(layout) }
+  Referee { rig: Rig(layout) }
 }
 
 // Only claims use this, since they can't call `handle` themselves.
-fn hub_after(take hub: Hub, message: Message) -> Hub {
-  _ = hub.handle(message) catch _ { Reply.stall }
-  hub
+fn rig_after(take rig: Rig, message: Message) -> Rig {
+  _ = rig.handle(message) catch _ { Reply.stall }
+  _ = rig.remove_due(message)
+  rig
 }
 
 pub fn Referee.answer(edit self, message: Message) -> Answer {
   claim @heard == old @heard + [message] and @replies == old @replies + [result.reply]
 
   // The message goes to the hub once, and the reply is the hub's.
-  claim identical(@hub, hub_after(old @hub, message))
-  claim if old @hub.allows(message) {
-    (old @hub).replies_with(message, result.reply)
+  claim identical(@rig, rig_after(old @rig, message))
+  claim if old @rig.allows(message) {
+    (old @rig.hub).replies_with(message, result.reply)
   } else {
     result.reply is :stall
   }
 
   claim if message is :read(address, _) | :write(address, _, _) {
-    old @hub.is_configured(address) or result.reply is :stall
+    old @rig.hub.is_configured(address) or result.reply is :stall
   }
 
   claim @expects_stall == (message is :expect_stall) and @message_count == old @message_count + 1
@@ -131,13 +133,13 @@ pub fn Referee.answer(edit self, message: Message) -> Answer {
   @message_count += 1
   was_stall_expected = replace(edit @expects_stall, message is :expect_stall)
   @heard = proof_only(@heard + [message])
-  reply = @hub.handle(message) catch refusal {
+  reply = @rig.handle(message) catch refusal {
     @replies = proof_only(@replies + [Reply.stall])
     if not was_stall_expected {
       blame(edit @first_breach, @message_count, :stalled(message, refusal))
     }
 
-    return Answer { reply: :stall, refusal }
+    return Answer { reply: :stall, refusal, departures: @rig.remove_due(message) }
   }
 
   @replies = proof_only(@replies + [reply])
@@ -145,7 +147,7 @@ pub fn Referee.answer(edit self, message: Message) -> Answer {
     blame(edit @first_breach, @message_count, :not_stalled(message))
   }
 
-  Answer { reply, refusal: none }
+  Answer { reply, refusal: none, departures: @rig.remove_due(message) }
 }
 
 // Counts bytes that couldn't be decoded as the next message. `expect_stall` doesn't excuse them.

@@ -169,6 +169,10 @@ fn Session.answer_next(edit self) -> Reply? {
   @transcript.add("{number} > {message.describe()}\n{number} < {answer.reply.describe()}")
   if answer.refusal is some(refusal) { @transcript.add(": {refusal.description}") }
   @transcript.add("\n")
+  for departure in answer.departures {
+    @transcript.add("{number} ! unplugged port={departure.port}\n")
+  }
+
   answer.reply
 }
 

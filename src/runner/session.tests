@@ -67,6 +67,23 @@ test "every kind of message is in the transcript, even after a breach" {
   ]
 }
 
+test "a device that leaves is shown after the reply that ends its delay, even a stall" {
+  var session = new_session()
+  session.receive(concat([[0x21, 0, 2, 1, 1], [0x04, 0, 1, 1], [0x22, 0, 2, 1, 1], [0x08, 0, 0]]))
+  session.finish()
+  expect session.take_transcript().lines() == [
+    "1 > unplug port=1 delay=1",
+    "1 < ack",
+    "2 > end_reset port=1",
+    "2 < stall: the port isn't in reset",
+    "2 ! unplugged port=1",
+    "3 > plug port=1 device=1",
+    "3 < ack",
+    "4 > get_changes",
+    "4 < data payload=01",
+  ]
+}
+
 test "a backlog is answered a part at a time, and what's left is judged at the end" {
   var session = new_session()
   session.receive(concat([reset, reset, reset, [0x10, 0, 2, 5, 1]]))
@@ -160,6 +177,7 @@ fn encode(message: Message) -> List<u8> {
     :read(address, endpoint) => (0x10, [address, endpoint])
     :write(address, endpoint, payload) => (0x11, concat([[address, endpoint], payload]))
     :expect_stall => (0x20, [])
+    :unplug(port, delay) => (0x21, [port, delay])
     :plug(port, device) => (0x22, [port, device])
   }
 
@@ -181,13 +199,14 @@ test "each message and its reply are in the transcript once, in order" (
   session.finish()
   transcript.add(session.take_transcript())
 
-  var referee = new_session().referee
-  lines = transcript.lines()
-  expect lines.size == 2 * sent.size
+  var referee = new_session().referee, lines = List<Text>()
   for at, message in sent {
     answer = referee.answer(message)
     reason = if answer.refusal is some(refusal) { ": {refusal.description}" } else { "" }
-    expect lines[2 * at] == "{at + 1} > {message.describe()}"
-    expect lines[2 * at + 1] == "{at + 1} < {answer.reply.describe()}{reason}"
+    lines.push("{at + 1} > {message.describe()}\n")
+    lines.push("{at + 1} < {answer.reply.describe()}{reason}\n")
+    for left in answer.departures { lines.push("{at + 1} ! unplugged port={left.port}\n") }
   }
+
+  expect transcript == lines.join("")
 }

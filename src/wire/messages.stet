@@ -25,6 +25,7 @@ pub type Message =
   | read(address: u8, endpoint: u8)
   | write(address: u8, endpoint: u8, payload: Payload)
   | expect_stall
+  | unplug(port: u8, delay: u8)
   | plug(port: u8, device: u8)
 
 internal table Kind | code: u8 | min_body: u16 | max_body: u16 {
@@ -39,6 +40,7 @@ internal table Kind | code: u8 | min_body: u16 | max_body: u16 {
   read              | 0x10     | 2             | 2
   write             | 0x11     | 2             | 2 + max_payload_size
   expect_stall      | 0x20     | 0             | 0
+  unplug            | 0x21     | 2             | 2
   plug              | 0x22     | 2             | 2
 }
 
@@ -65,6 +67,7 @@ pub spec fn bytes_of(message: Message) -> [u8] {
       [0x11, u8(size / 256), u8(size % 256), address, endpoint] + payload
     }
     :expect_stall => [0x20, 0, 0]
+    :unplug(port, delay) => [0x21, 0, 2, port, delay]
     :plug(port, device) => [0x22, 0, 2, port, device]
   }
 }
@@ -117,6 +120,7 @@ pub fn decode(bytes: [u8]) -> Message fails DecodeError {
     :read => :read(body[0], body[1])
     :write => :write(body[0], body[1], copy body[2..])
     :expect_stall => :expect_stall
+    :unplug => :unplug(body[0], body[1])
     :plug => :plug(body[0], body[1])
   }
 }
@@ -175,6 +179,28 @@ pub proof fn truncated_message_starts_with_none(message: Message, size: Int) {
   claim not starts_with_message(bytes_of(message)[..size])
 }
 
+pub fn Message.code(self) -> u8 {
+  claim result == bytes_of(self)[0]
+
+  kind: Kind = match self {
+    :count_ports => :count_ports
+    :get_status(_) => :get_status
+    :reset(_) => :reset
+    :end_reset(_) => :end_reset
+    :set_address(_, _) => :set_address
+    :get_descriptor(_, _) => :get_descriptor
+    :configure(_, _) => :configure
+    :get_changes => :get_changes
+    :read(_, _) => :read
+    :write(_, _, _) => :write
+    :expect_stall => :expect_stall
+    :unplug(_, _) => :unplug
+    :plug(_, _) => :plug
+  }
+
+  kind.code
+}
+
 // The message as a transcript or a result shows it.
 pub fn Message.describe(self) -> Text {
   match self {
@@ -190,6 +216,7 @@ pub fn Message.describe(self) -> Text {
     :write(address, endpoint, payload) =>
       "write address={address} endpoint={endpoint} payload={codec.hex(payload)}"
     :expect_stall => "expect_stall"
+    :unplug(port, delay) => "unplug port={port} delay={delay}"
     :plug(port, device) => "plug port={port} device={device}"
   }
 }

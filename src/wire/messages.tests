@@ -11,6 +11,7 @@ test decode {
   [0x11, 0, 2, 9, 1]          => :write(9, 1, [])
   [0x11, 0, 4, 9, 1, 254, 10] => :write(9, 1, [254, 10])
   [0x20, 0, 0]                => :expect_stall
+  [0x21, 0, 2, 4, 9]          => :unplug(4, 9)
   [0x22, 0, 2, 4, 1]          => :plug(4, 1)
 }
 

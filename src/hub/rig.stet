@@ -1,0 +1,56 @@
+// A hub, and the trouble that a test has set up for it.
+pub module
+
+import wire/messages { Message }
+import wire/replies { Reply }
+import ./descriptors { Layout }
+import ./emulator { Departure, Hub, Refusal }
+
+type Unplug { delay: u8 }
+
+pub type Rig {
+  pub readonly hub: Hub,
+  // The unplugs that are waiting, by port.
+  unplugs: Map<u8, Unplug> = Map(),
+}
+  claim every port, _ in @unplugs { @hub.state(port) is not :empty }
+
+pub fn Rig.new(layout: Layout) -> Rig { Rig { hub: Hub(layout) } }
+
+// How many more messages have to be answered before the port's device leaves.
+pub spec fn Rig.delay(self, port: u8) -> u8? { @unplugs.get(port)?.delay }
+
+// Whether README.md's table of messages lets this one be carried out.
+pub spec fn Rig.allows(self, message: Message) -> Bool {
+  @hub.allows(message) and not (message is :unplug(port, _) and @delay(port) is not none)
+}
+
+// A failure means that the message is stalled. Either way, call `remove_due` next.
+pub fn Rig.handle(edit self, message: Message) -> Reply fails Refusal {
+  reply = @hub.handle(message)
+  if message is :unplug(port, delay) {
+    if @unplugs.has(port) { fail Refusal.already_leaving }
+    @unplugs[port] = Unplug { delay }
+  }
+
+  reply
+}
+
+// Unplugs the devices whose delay is over now that this message has been answered, lowest port
+// first.
+pub fn Rig.remove_due(edit self, answered: Message) -> List<Departure> {
+  var due = List<u8>()
+  for port, edit unplug in @unplugs {
+    if answered.code() < 0x20 and unplug.delay > 0 { unplug.delay -= 1 }
+    if unplug.delay == 0 { due.push(port) }
+  }
+
+  due.sort()
+  var departures = List<Departure>()
+  for port in due {
+    @unplugs.swap_remove(port)
+    departures.push(@hub.remove(port))
+  }
+
+  departures
+}

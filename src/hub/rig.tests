@@ -1,0 +1,69 @@
+// Ports 1 and 2 have devices, and port 3 is empty. Device 3 is unplugged.
+const devices: [u8] = embed "three_ports.json"
+
+fn new_rig() -> Rig { Rig(descriptors.parse(devices)) }
+
+// Sends the messages, whether or not they stall, and returns the devices that leave after the last.
+fn Rig.send(edit self, sent: [Message]) -> List<Departure> {
+  var departures = List<Departure>()
+  for message in sent {
+    _ = @handle(message) catch _ { Reply.stall }
+    departures = @remove_due(message)
+  }
+
+  departures
+}
+
+// Sends the messages to a new rig, and returns its reply to the last.
+fn reply_to(sent: [Message]) -> Reply {
+  var rig = new_rig()
+  _ = rig.send(sent[..sent.size - 1])
+  rig.handle(sent[sent.size - 1])
+}
+
+fn configured(port: u8, address: u8) -> List<Message> {
+  [:reset(port), :end_reset(port), :set_address(port, address), :configure(port, 1)]
+}
+
+test "a device that's unplugged stops answering, and frees its address" {
+  gone = configured(1, 9) + [:get_changes, :unplug(1, 0)]
+  expect reply_to(gone + [:get_status(1)]) == :status(:empty, 0)
+  expect reply_to(gone + [:get_changes]) == :data([1])
+  expect reply_to(gone + [:reset(1)]) fails :empty_port
+  expect reply_to(gone + [:read(9, 2)]) fails :not_configured
+  expect reply_to(gone + configured(2, 9) + [:read(9, 2)]) == :data([0xcc])
+}
+
+test "a device that comes back needs a reset there, and has forgotten what was written to it" {
+  port: u8 = each(1, 3)
+  back = configured(1, 9) + [:write(9, 2, [1]), :get_changes, :unplug(1, 0), :plug(port, 1)]
+  expect reply_to(back + [:set_address(port, 9)]) fails :not_reset
+  expect reply_to(back + [:read(9, 2)]) fails :not_configured
+  expect reply_to(back + configured(port, 9) + [:read(9, 2)]) == :data([0xbb])
+  expect reply_to(back + [:get_changes]) == :data(if port == 1 { [1] } else { [1, 3] })
+}
+
+test "an unplug needs a device that isn't already leaving" {
+  expect reply_to([:unplug(each(0, 4), 0)]) fails :no_such_port
+  expect reply_to([:unplug(3, 0)]) fails :empty_port
+  expect reply_to([:unplug(1, 1), :unplug(1, each(0, 2))]) fails :already_leaving
+  expect reply_to([:unplug(1, 1), :plug(3, 1)]) fails :already_plugged
+}
+
+test "a delay counts the messages with codes below 20, whatever their port or reply" {
+  delay: u8 = each(1, 2, 255)
+  counted: Message = each(:count_ports, :reset(2), :reset(9), :get_changes, :write(5, 1, []))
+  var rig = new_rig()
+  expect rig.send(configured(1, 9) + [:unplug(1, delay)]) == []
+  for _ in 1..delay { expect rig.send([counted]) == [] }
+
+  uncounted: [Message] = [:expect_stall, :plug(3, 3), :unplug(1, 0), :unplug(2, 9)]
+  for message in uncounted { expect rig.send([message]) == [] }
+  expect rig.send([counted]) == [Departure { port: 1, address: 9 }]
+}
+
+test "devices that leave together go in the order of their ports" {
+  var rig = new_rig()
+  departures = rig.send([:plug(3, 3), :unplug(2, 1), :unplug(3, 1), :unplug(1, 1), :count_ports])
+  expect departures.map(departure => departure.port) == [1, 2, 3]
+}
