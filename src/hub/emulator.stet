@@ -1,7 +1,7 @@
 // An emulated hub, which takes each of its devices through enumeration.
 pub module
 
-import wire/messages { Message, Payload }
+import wire/messages { Message, Payload, Target }
 import wire/replies { PortState, Reply }
 import ./descriptors { Configuration, Device, Devices, Endpoint, Hex, Layout }
 
@@ -27,6 +27,8 @@ pub table Refusal       | description: Str {
   no_such_device        | "there's no such device"
   already_plugged       | "the device is already plugged in"
   already_leaving       | "the port already has an unplug waiting"
+  no_such_fault         | "a fault can't be set for that code"
+  injected              | "a fault was injected"
 }
 
 // Only a configured device has endpoints, so there's no data for any other to give.
@@ -161,6 +163,7 @@ pub spec fn Hub.allows(self, message: Message) -> Bool {
       and @state(port) is :empty
       and 1 <= number <= @devices.size
       and every other: u8 { @device_number(other) != number }
+    :fault(port, code, _) => @state(port) is not :empty and (3 <= code <= 7 or code is 16 | 17)
   }
 }
 
@@ -185,7 +188,8 @@ pub spec fn Hub.replies_with(self, message: Message, reply: Reply) -> Bool {
       | :write(_, _, _)
       | :expect_stall
       | :unplug(_, _)
-      | :plug(_, _) => reply is :ack
+      | :plug(_, _)
+      | :fault(_, _, _) => reply is :ack
   }
 }
 
@@ -280,12 +284,43 @@ pub fn Hub.handle(edit self, message: Message) -> Reply fails Refusal {
     :set_address(port, address) => @set_address(port, address)
     :configure(port, configuration) => @configure(port, configuration)
     :write(address, endpoint, payload) => @write(address, endpoint, payload)
-    :unplug(port, _) => @check_device(port)  // It's for the rig to say when the device leaves.
     :plug(port, device) => @plug(port, device)
+    // The rig carries these out, since they take effect later.
+    :unplug(_, _) | :fault(_, _, _) => @check(message)
     :expect_stall => {}  // It's meant for the bench, and means nothing to the hub.
   }
 
   :ack
+}
+
+// Fails if `handle` would, but leaves the message undone.
+pub fn Hub.check(self, message: Message) fails Refusal {
+  claim succeeds == @allows(message)
+
+  match message {
+    :count_ports | :get_changes | :expect_stall => {}
+    :get_status(port) => @check_port(port)
+    :reset(port) | :unplug(port, _) => @check_device(port)
+    :end_reset(port) => @check_in_reset(port)
+    :set_address(port, address) => _ = @new_address(port, address)
+    :get_descriptor(port, index) => _ = @descriptor(port, index)
+    :configure(port, configuration) => _ = @configured_stage(port, configuration)
+    :read(address, endpoint) => _ = @read(address, endpoint)
+    :write(address, endpoint, _) => _ = @find_writable(address, endpoint)
+    :plug(port, device) => @check_plug(port, device)
+    :fault(port, code, _) => {
+      @check_device(port)
+      if code is not 0x03..=0x07 | 0x10 | 0x11 { fail Refusal.no_such_fault }
+    }
+  }
+}
+
+// Returns none for an address that no device has.
+pub fn Hub.port_of(self, target: Target) -> u8? {
+  match target {
+    :port(port) => port
+    :address(address) => @port_at(address)
+  }
 }
 
 // A device that has left its port, and the address that it had.
@@ -326,11 +361,15 @@ fn Hub.take_changes(edit self) -> Payload {
   ports
 }
 
-fn Hub.plug(edit self, port: u8, device_number: u8) {
+fn Hub.check_plug(self, port: u8, device_number: u8) {
   @check_port(port)
   if @slots.has(port) { fail Refusal.port_in_use }
   if not 1 <= device_number <= @devices.size { fail Refusal.no_such_device }
   if @slots.any((_, slot) => slot.device_number == device_number) { fail Refusal.already_plugged }
+}
+
+fn Hub.plug(edit self, port: u8, device_number: u8) {
+  @check_plug(port, device_number)
   @slots[port] = Slot { device_number, stage: :attached }
   @has_changed[port] = true
 }
@@ -341,9 +380,13 @@ fn Hub.reset(edit self, port: u8) {
   @slots[port].stage = :reset
 }
 
-fn Hub.end_reset(edit self, port: u8) {
+fn Hub.check_in_reset(self, port: u8) {
   @check_device(port)
   if @slots[port].stage is not :reset { fail Refusal.not_in_reset }
+}
+
+fn Hub.end_reset(edit self, port: u8) {
+  @check_in_reset(port)
   @slots[port].stage = :default
 }
 
@@ -357,11 +400,16 @@ fn Hub.check_awake(self, port: u8) {
   }
 }
 
-fn Hub.set_address(edit self, port: u8, number: u8) {
+fn Hub.new_address(self, port: u8, number: u8) -> Address {
   @check_awake(port)
   if @slots[port].stage is not :default { fail Refusal.already_addressed }
   address = Address.of(number) else fail Refusal.address_out_of_range
   if @port_at(address) is not none { fail Refusal.address_in_use }
+  address
+}
+
+fn Hub.set_address(edit self, port: u8, number: u8) {
+  address = @new_address(port, number)
   @slots[port].stage = :addressed(address)
 }
 
@@ -374,13 +422,18 @@ fn Hub.descriptor(self, port: u8, index: u8) -> Payload {
   configuration.descriptor.bytes
 }
 
-fn Hub.configure(edit self, port: u8, number: u8) {
+fn Hub.configured_stage(self, port: u8, number: u8) -> Stage {
   @check_awake(port)
   slot = @slots[port]
   address = slot.address() else fail Refusal.no_address
   device = @devices[slot.device_number - 1]
   configuration = device.configurations.get(Int(number) - 1) else fail Refusal.no_such_configuration
-  @slots[port].stage = :configured(address, configuration.endpoints)
+  :configured(address, configuration.endpoints)
+}
+
+fn Hub.configure(edit self, port: u8, number: u8) {
+  stage = @configured_stage(port, number)
+  @slots[port].stage = stage
 }
 
 fn Hub.port_at(self, address: u8) -> u8? {
@@ -399,15 +452,18 @@ fn Hub.read(self, address: u8, number: u8) -> Payload {
   endpoints[find_endpoint(endpoints, number)].data.bytes
 }
 
-fn Hub.write(edit self, address: u8, number: u8, payload: Payload) {
+// Returns the device's port, and the endpoint's position among its endpoints.
+fn Hub.find_writable(self, address: u8, number: u8) -> (u8, Size) {
   port = @port_at(address) else fail Refusal.not_configured
-  if edit @slots[port].stage is :configured(_, endpoints) {
-    edit endpoint = endpoints[find_endpoint(endpoints, number)]
-    if not endpoint.writable { fail Refusal.not_writable }
-    endpoint.data.bytes = payload
-  } else {
-    fail Refusal.not_configured
-  }
+  :configured(_, endpoints) = @slots[port].stage else fail Refusal.not_configured
+  at = find_endpoint(endpoints, number)
+  if not endpoints[at].writable { fail Refusal.not_writable }
+  (port, at)
+}
+
+fn Hub.write(edit self, address: u8, number: u8, payload: Payload) {
+  (port, at) = @find_writable(address, number)
+  if edit @slots[port].stage is :configured(_, endpoints) { endpoints[at].data.bytes = payload }
 }
 
 fn find_endpoint(endpoints: [Endpoint], number: u8) -> Size {

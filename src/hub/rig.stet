@@ -7,11 +7,16 @@ import ./descriptors { Layout }
 import ./emulator { Departure, Hub, Refusal }
 
 type Unplug { delay: u8 }
+type Fault { stalls_left: u8 }
+
+// A port, and the code of the messages to stall.
+type FaultKey = (u8, u8)
 
 pub type Rig {
   pub readonly hub: Hub,
   // The unplugs that are waiting, by port.
   unplugs: Map<u8, Unplug> = Map(),
+  faults: Map<FaultKey, Fault> = Map(),
 }
   claim every port, _ in @unplugs { @hub.state(port) is not :empty }
 
@@ -27,13 +32,29 @@ pub spec fn Rig.allows(self, message: Message) -> Bool {
 
 // A failure means that the message is stalled. Either way, call `remove_due` next.
 pub fn Rig.handle(edit self, message: Message) -> Reply fails Refusal {
+  if @fault_for(message) is some(key) {
+    // The driver's own mistakes come first, and don't use up the fault.
+    @hub.check(message)
+    @faults[key].stalls_left -= 1
+    fail Refusal.injected
+  }
+
   reply = @hub.handle(message)
   if message is :unplug(port, delay) {
     if @unplugs.has(port) { fail Refusal.already_leaving }
     @unplugs[port] = Unplug { delay }
+  } else if message is :fault(port, code, count) {
+    @faults[(port, code)] = Fault { stalls_left: count }
   }
 
   reply
+}
+
+// The fault that would stall this message, if there is one.
+fn Rig.fault_for(self, message: Message) -> FaultKey? {
+  if @faults.is_empty() { return none }
+  key = (try @hub.port_of(try message.target()), message.code())
+  if (try @faults.get(key)).stalls_left > 0 { key } else { none }
 }
 
 // Unplugs the devices whose delay is over now that this message has been answered, lowest port
@@ -49,6 +70,7 @@ pub fn Rig.remove_due(edit self, answered: Message) -> List<Departure> {
   var departures = List<Departure>()
   for port in due {
     @unplugs.swap_remove(port)
+    @faults.retain((key, _) => key.0 != port)
     departures.push(@hub.remove(port))
   }
 

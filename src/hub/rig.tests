@@ -67,3 +67,74 @@ test "devices that leave together go in the order of their ports" {
   departures = rig.send([:plug(3, 3), :unplug(2, 1), :unplug(3, 1), :unplug(1, 1), :count_ports])
   expect departures.map(departure => departure.port) == [1, 2, 3]
 }
+
+test "a fault needs a device, and the code of a message for one" {
+  expect reply_to([:fault(each(0, 4), 0x03, 1)]) fails :no_such_port
+  expect reply_to([:fault(3, 0x03, 1)]) fails :empty_port
+}
+
+test "only the seven codes for a device can have a fault" {
+  var rig = new_rig(), accepted = List<u8>()
+  for code in 0..=255 {
+    _ = rig.handle(:fault(1, u8(code), 0)) catch :no_such_fault { continue }
+    accepted.push(u8(code))
+  }
+
+  expect accepted == [0x03, 0x04, 0x05, 0x06, 0x07, 0x10, 0x11]
+}
+
+test "a fault stalls as many messages as it says, and they leave the hub as it was" {
+  (steps, message) = each(
+    (5, Message.reset(1)),
+    (1, Message.end_reset(1)),
+    (2, Message.set_address(1, 9)),
+    (5, Message.get_descriptor(1, 0)),
+    (5, Message.configure(1, 1)),
+    (5, Message.read(9, 2)),
+    (5, Message.write(9, 2, [2])),
+  )
+
+  count: u8 = each(1, 2, 255)
+  var rig = new_rig()
+  _ = rig.send((configured(1, 9) + [:write(9, 2, [1])])[..steps])
+  _ = rig.send([:fault(1, message.code(), count)])
+  before = rig.hub
+  for _ in 0..count { expect rig.handle(message) fails :injected }
+  expect rig.hub == before
+  expect rig.handle(message) succeeds
+}
+
+test "a fault isn't used up by a message that would stall anyway" {
+  (mistake, message) = each(
+    (Message.get_descriptor(1, 9), Message.get_descriptor(1, 0)),
+    (Message.configure(1, 9), Message.configure(1, 1)),
+    (Message.read(9, 9), Message.read(9, 1)),
+    (Message.write(9, 1, []), Message.write(9, 2, [])),
+  )
+
+  armed = configured(1, 9) + [:fault(1, message.code(), 1)]
+  expect (reply_to(armed + [mistake]) catch Refusal(refusal) {
+    expect refusal != :injected
+    Reply.stall
+  }) == :stall
+
+  expect reply_to(armed + [mistake, message]) fails :injected
+}
+
+test "a fault follows its device to a new address, and spares other devices and codes" {
+  moved = configured(1, 9) + [:fault(1, 0x10, 1)] + configured(1, 8) + configured(2, 9)
+  expect reply_to(moved + [:read(9, 2)]) == :data([0xcc])
+  expect reply_to(moved + [:write(8, 2, [])]) == :ack
+  expect reply_to(moved + [:read(8, 2)]) fails :injected
+}
+
+test "a fault replaces the last with its code, and is forgotten when its device leaves" {
+  armed: List<Message> = [:fault(1, 0x03, 5), :fault(2, 0x03, 1)]
+  expect reply_to(armed + [:fault(1, 0x03, 0), :reset(1)]) == :ack
+  expect reply_to(armed + [:fault(1, 0x03, 1), :reset(1), :reset(1)]) == :ack
+  expect reply_to(armed + [:fault(1, 0x04, 0), :reset(1)]) fails :injected
+
+  port: u8 = each(1, 3)
+  expect reply_to(armed + [:unplug(1, 0), :plug(port, 1), :reset(port)]) == :ack
+  expect reply_to(armed + [:unplug(1, 0), :reset(2)]) fails :injected
+}

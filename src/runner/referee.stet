@@ -29,7 +29,12 @@ pub fn Breach.describe(self) -> Text {
   }
 }
 
-pub data Answer { reply: Reply, refusal: Refusal?, departures: List<Departure> = [] }
+pub data Answer {
+  reply: Reply,
+  refusal: Refusal?,
+  is_excused: Bool = false,
+  departures: List<Departure> = [],
+}
 
 // Whether the message at this position comes just after an `expect_stall`.
 spec fn is_announced(heard: [Message], at: Int) -> Bool { heard.get(at - 1) == :expect_stall }
@@ -135,11 +140,12 @@ pub fn Referee.answer(edit self, message: Message) -> Answer {
   @heard = proof_only(@heard + [message])
   reply = @rig.handle(message) catch refusal {
     @replies = proof_only(@replies + [Reply.stall])
-    if not was_stall_expected {
+    is_excused = refusal is :injected
+    if not was_stall_expected and not is_excused {
       blame(edit @first_breach, @message_count, :stalled(message, refusal))
     }
 
-    return Answer { reply: :stall, refusal, departures: @rig.remove_due(message) }
+    return Answer { reply: :stall, refusal, is_excused, departures: @rig.remove_due(message) }
   }
 
   @replies = proof_only(@replies + [reply])

@@ -42,3 +42,12 @@ test "a malformed message is a breach even if a stall was expected" {
   referee.finish()
   expect referee.first_breach?.describe() == "message 2 (starting 68656c) has an unknown code"
 }
+
+test "a fault's stall is excused with or without expect_stall, which it uses up" {
+  expect breach_in([:fault(1, 0x03, 2), :reset(1), :expect_stall, :reset(1), :reset(1)]) == "none"
+}
+
+test "a stalled reset isn't a reset, and a driver that goes on as if it were fails" {
+  expect breach_in([:fault(1, 0x03, 1), :reset(1), :end_reset(1)])
+    == "message 3 (end_reset port=1) was stalled: the port isn't in reset"
+}

@@ -168,6 +168,7 @@ fn Session.answer_next(edit self) -> Reply? {
   number = @referee.message_count
   @transcript.add("{number} > {message.describe()}\n{number} < {answer.reply.describe()}")
   if answer.refusal is some(refusal) { @transcript.add(": {refusal.description}") }
+  if answer.is_excused { @transcript.add(" (excused)") }
   @transcript.add("\n")
   for departure in answer.departures {
     @transcript.add("{number} ! unplugged port={departure.port}\n")

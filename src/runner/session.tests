@@ -179,6 +179,7 @@ fn encode(message: Message) -> List<u8> {
     :expect_stall => (0x20, [])
     :unplug(port, delay) => (0x21, [port, delay])
     :plug(port, device) => (0x22, [port, device])
+    :fault(port, code, count) => (0x23, [port, code, count])
   }
 
   concat([[code], u16(body.size).be_bytes(), body])
@@ -203,8 +204,9 @@ test "each message and its reply are in the transcript once, in order" (
   for at, message in sent {
     answer = referee.answer(message)
     reason = if answer.refusal is some(refusal) { ": {refusal.description}" } else { "" }
+    excuse = if answer.is_excused { " (excused)" } else { "" }
     lines.push("{at + 1} > {message.describe()}\n")
-    lines.push("{at + 1} < {answer.reply.describe()}{reason}\n")
+    lines.push("{at + 1} < {answer.reply.describe()}{reason}{excuse}\n")
     for left in answer.departures { lines.push("{at + 1} ! unplugged port={left.port}\n") }
   }
 

@@ -27,6 +27,10 @@ pub type Message =
   | expect_stall
   | unplug(port: u8, delay: u8)
   | plug(port: u8, device: u8)
+  | fault(port: u8, code: u8, count: u8)
+
+// How a message names the device that it's for.
+pub type Target = port(u8) | address(u8)
 
 internal table Kind | code: u8 | min_body: u16 | max_body: u16 {
   count_ports       | 0x01     | 0             | 0
@@ -42,6 +46,7 @@ internal table Kind | code: u8 | min_body: u16 | max_body: u16 {
   expect_stall      | 0x20     | 0             | 0
   unplug            | 0x21     | 2             | 2
   plug              | 0x22     | 2             | 2
+  fault             | 0x23     | 3             | 3
 }
 
 pub table DecodeError | description: Str {
@@ -69,6 +74,7 @@ pub spec fn bytes_of(message: Message) -> [u8] {
     :expect_stall => [0x20, 0, 0]
     :unplug(port, delay) => [0x21, 0, 2, port, delay]
     :plug(port, device) => [0x22, 0, 2, port, device]
+    :fault(port, code, count) => [0x23, 0, 3, port, code, count]
   }
 }
 
@@ -122,6 +128,7 @@ pub fn decode(bytes: [u8]) -> Message fails DecodeError {
     :expect_stall => :expect_stall
     :unplug => :unplug(body[0], body[1])
     :plug => :plug(body[0], body[1])
+    :fault => :fault(body[0], body[1], body[2])
   }
 }
 
@@ -196,9 +203,35 @@ pub fn Message.code(self) -> u8 {
     :expect_stall => :expect_stall
     :unplug(_, _) => :unplug
     :plug(_, _) => :plug
+    :fault(_, _, _) => :fault
   }
 
   kind.code
+}
+
+// Returns none if the message is for the hub or the bench, and not for a device.
+pub fn Message.target(self) -> Target? {
+  claim result == match bytes_of(self) {
+    [0x03..=0x07, _, _, port, ..] => some(Target.port(port))
+    [0x10 | 0x11, _, _, address, ..] => some(Target.address(address))
+    else => none
+  }
+
+  match self {
+    :reset(port)
+      | :end_reset(port)
+      | :set_address(port, _)
+      | :get_descriptor(port, _)
+      | :configure(port, _) => :port(port)
+    :read(address, _) | :write(address, _, _) => :address(address)
+    :count_ports
+      | :get_status(_)
+      | :get_changes
+      | :expect_stall
+      | :unplug(_, _)
+      | :plug(_, _)
+      | :fault(_, _, _) => none
+  }
 }
 
 // The message as a transcript or a result shows it.
@@ -218,5 +251,6 @@ pub fn Message.describe(self) -> Text {
     :expect_stall => "expect_stall"
     :unplug(port, delay) => "unplug port={port} delay={delay}"
     :plug(port, device) => "plug port={port} device={device}"
+    :fault(port, code, count) => "fault port={port} code={codec.hex([code])} count={count}"
   }
 }

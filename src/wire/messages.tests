@@ -13,6 +13,7 @@ test decode {
   [0x20, 0, 0]                => :expect_stall
   [0x21, 0, 2, 4, 9]          => :unplug(4, 9)
   [0x22, 0, 2, 4, 1]          => :plug(4, 1)
+  [0x23, 0, 3, 4, 5, 9]       => :fault(4, 5, 9)
 }
 
 test "a message that ends early is truncated" {
@@ -35,3 +36,5 @@ test "a payload has at most 1,024 bytes" {
 
 expect decode("hello") fails :unknown_code
 expect Message.write(9, 1, [254, 10]).describe() == "write address=9 endpoint=1 payload=fe0a"
+expect Message.fault(12, 0x03, 10).describe() == "fault port=12 code=03 count=10"
+expect Message.fault(1, 0xab, 0).describe() == "fault port=1 code=ab count=0"
