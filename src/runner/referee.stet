@@ -7,6 +7,7 @@ import hub/emulator { Departure, Refusal }
 import hub/rig { Rig }
 import wire/messages { DecodeError, Message }
 import wire/replies { Reply }
+import ./excuses { Excuses }
 
 // Messages are numbered from 1, as in the transcript.
 pub data Breach { number: Int, offense: Offense }
@@ -60,6 +61,7 @@ spec fn is_first_breach(breach: Breach, heard: [Message], replies: [Reply]) -> B
 
 pub type Referee {
   rig: Rig,
+  excuses: Excuses = Excuses(),
   expects_stall: Bool = false,
   pub readonly message_count: Int = 0,
   pub readonly first_breach: Breach? = none,
@@ -137,23 +139,31 @@ pub fn Referee.answer(edit self, message: Message) -> Answer {
 
   @message_count += 1
   was_stall_expected = replace(edit @expects_stall, message is :expect_stall)
+  answer = pass_on(edit @rig, edit @excuses, message)
   @heard = proof_only(@heard + [message])
-  reply = @rig.handle(message) catch refusal {
-    @replies = proof_only(@replies + [Reply.stall])
-    is_excused = refusal is :injected
-    if not was_stall_expected and not is_excused {
+  @replies = proof_only(@replies + [answer.reply])
+  if answer.refusal is some(refusal) {
+    if not was_stall_expected and not answer.is_excused {
       blame(edit @first_breach, @message_count, :stalled(message, refusal))
     }
-
-    return Answer { reply: :stall, refusal, is_excused, departures: @rig.remove_due(message) }
-  }
-
-  @replies = proof_only(@replies + [reply])
-  if was_stall_expected {
+  } else if was_stall_expected {
     blame(edit @first_breach, @message_count, :not_stalled(message))
   }
 
-  Answer { reply, refusal: none, departures: @rig.remove_due(message) }
+  answer
+}
+
+fn pass_on(edit rig: Rig, edit excuses: Excuses, message: Message) -> Answer {
+  var answer = (Answer { reply: rig.handle(message), refusal: none }) catch refusal {
+    Answer { reply: :stall, refusal, is_excused: refusal is :injected or excuses.covers(message) }
+  }
+
+  if answer.refusal is none { excuses.note_accepted(message) }
+
+  // Devices leave after the reply, so this message can't have told the driver about them.
+  answer.departures = rig.remove_due(message)
+  for departure in answer.departures { excuses.note_departure(departure) }
+  answer
 }
 
 // Counts bytes that couldn't be decoded as the next message. `expect_stall` doesn't excuse them.

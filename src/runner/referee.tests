@@ -51,3 +51,97 @@ test "a stalled reset isn't a reset, and a driver that goes on as if it were fai
   expect breach_in([:fault(1, 0x03, 1), :reset(1), :end_reset(1)])
     == "message 3 (end_reset port=1) was stalled: the port isn't in reset"
 }
+
+// Ports 1 and 2 have devices, and port 3 is empty. Device 3 is unplugged.
+const three_ports = `{"ports": 3, "devices": [`
+  + `{"port": 1, "descriptor": "d1", "configurations": []},`
+  + `{"port": 2, "descriptor": "d2", "configurations": []},`
+  + `{"descriptor": "d3", "configurations": []}]}`
+
+fn addressed(port: u8, address: u8) -> List<Message> {
+  [:reset(port), :end_reset(port), :set_address(port, address)]
+}
+
+// Whether the stall of the last message is excused, when the device on port 1 had the address 9.
+fn is_excused(sent: [Message]) -> Bool {
+  var referee = Referee(descriptors.parse(three_ports))
+  for message in addressed(1, 9) + sent[..sent.size - 1] { _ = referee.answer(message) }
+  answer = referee.answer(sent[sent.size - 1])
+  expect answer.reply == :stall
+  answer.is_excused
+}
+
+test "after a device leaves, the stalls for its port and its address are excused" {
+  message: Message = each(
+    :reset(1),
+    :end_reset(1),
+    :set_address(1, 5),
+    :get_descriptor(1, 0),
+    :configure(1, 1),
+    :read(9, 1),
+    :write(9, 2, []),
+  )
+
+  expect is_excused([:unplug(1, 0), message, message])
+}
+
+test "a device that leaves excuses no stall for another port or address, or of another code" {
+  message: Message = each(
+    :end_reset(2),
+    :reset(3),
+    :reset(9),
+    :get_status(9),
+    :read(1, 1),
+    :read(0, 1),
+    :unplug(1, 0),
+    :plug(1, 2),
+    :fault(1, 0x03, 1),
+  )
+
+  expect not is_excused([:unplug(1, 0), message])
+}
+
+test "a device that's still there, or has no address as it leaves, gives no excuse for one" {
+  expect not is_excused([:unplug(1, 1), :read(9, 1)])
+  expect not is_excused([:reset(1), :unplug(1, 0), :read(each(0, 9), 1)])
+}
+
+// Whether port 1 and the address 9 are still excused, if this happens after their device leaves.
+fn excuses_after(sent: [Message]) -> (Bool, Bool) {
+  before = [Message.unplug(1, 0)] + sent
+  (is_excused(before + [:configure(1, 0)]), is_excused(before + [:read(9, 0)]))
+}
+
+test excuses_after {
+  [:count_ports, :get_status(2), :reset(2)]      => (true, true)
+  [:reset(1)]                                    => (true, true)
+  [:plug(1, 3)]                                  => (true, true)
+  [:plug(1, 3), :unplug(1, 0)]                   => (true, true)
+  [:plug(1, 3), :fault(1, 0x03, 1), :reset(1)]   => (true, true)
+  [:plug(3, 1), :get_status(3), :reset(3)]       => (true, true)
+  [:set_address(2, 9)]                           => (true, true)
+  [:reset(2), :end_reset(2), :fault(2, 0x05, 1), :set_address(2, 9)] => (true, true)
+  [:reset(2), :end_reset(2), :set_address(2, 1)] => (true, true)
+  [:get_changes]                                 => (false, false)
+  [:get_status(1)]                               => (false, false)
+  [:plug(1, 3), :reset(1)]                       => (false, false)
+  [:reset(2), :end_reset(2), :set_address(2, 9)] => (true, false)
+  [:reset(2), :end_reset(2), :set_address(2, 9), :reset(2)] => (true, false)
+}
+
+test "an address's excuse goes with the port that had it last" {
+  both_left = [Message.unplug(1, 0)] + addressed(2, 9) + [:unplug(2, 0)]
+  expect is_excused(both_left + [:get_status(1), :read(9, 1)])
+  expect not is_excused(both_left + [:get_status(2), :read(9, 1)])
+}
+
+test "the message that ends a delay comes too early to tell the driver" {
+  last: Message = each(:get_changes, :get_status(1), :reset(1))
+  expect is_excused([:unplug(1, 1), last, :end_reset(1)])
+}
+
+test "a stall for a device that left is excused with or without expect_stall" {
+  expect breach_in([:unplug(1, 0), :reset(1), :expect_stall, :reset(1), :get_changes]) == "none"
+  expect breach_in([:unplug(1, 0), :plug(1, 1), :expect_stall, :reset(1)])
+    == "message 4 (reset port=1) was accepted, but a stall was expected"
+}
