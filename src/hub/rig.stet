@@ -6,8 +6,11 @@ import wire/replies { Reply }
 import ./descriptors { Layout }
 import ./emulator { Departure, Hub, Refusal }
 
-type Unplug { delay: u8 }
-type Fault { stalls_left: u8 }
+// An `unplug` or a `fault` that was accepted, and its number in the transcript.
+pub data Request { number: Int, message: Message }
+
+type Unplug { request: Request, delay: u8 }
+type Fault { request: Request, stalls_left: u8 }
 
 // A port, and the code of the messages to stall.
 type FaultKey = (u8, u8)
@@ -17,6 +20,9 @@ pub type Rig {
   // The unplugs that are waiting, by port.
   unplugs: Map<u8, Unplug> = Map(),
   faults: Map<FaultKey, Fault> = Map(),
+  // The earliest fault with each key that hasn't made a stall. It stays here if it's replaced or
+  // its device leaves. Later ones needn't be kept, so a flood of faults can't fill the memory.
+  unused_faults: Map<FaultKey, Request> = Map(),
 }
   claim every port, _ in @unplugs { @hub.state(port) is not :empty }
 
@@ -31,20 +37,25 @@ pub spec fn Rig.allows(self, message: Message) -> Bool {
 }
 
 // A failure means that the message is stalled. Either way, call `remove_due` next.
-pub fn Rig.handle(edit self, message: Message) -> Reply fails Refusal {
+pub fn Rig.handle(edit self, number: Int, message: Message) -> Reply fails Refusal {
   if @fault_for(message) is some(key) {
     // The driver's own mistakes come first, and don't use up the fault.
     @hub.check(message)
-    @faults[key].stalls_left -= 1
+    edit fault = @faults[key]
+    fault.stalls_left -= 1
+    if @unused_faults.get(key) == fault.request { @unused_faults.swap_remove(key) }
     fail Refusal.injected
   }
 
   reply = @hub.handle(message)
   if message is :unplug(port, delay) {
     if @unplugs.has(port) { fail Refusal.already_leaving }
-    @unplugs[port] = Unplug { delay }
+    @unplugs[port] = Unplug { request: Request { number, message }, delay }
   } else if message is :fault(port, code, count) {
-    @faults[(port, code)] = Fault { stalls_left: count }
+    key = (port, code)
+    request = Request { number, message }
+    @faults[key] = Fault { request, stalls_left: count }
+    if count > 0 and not @unused_faults.has(key) { @unused_faults[key] = request }
   }
 
   reply
@@ -75,4 +86,10 @@ pub fn Rig.remove_due(edit self, answered: Message) -> List<Departure> {
   }
 
   departures
+}
+
+// The earliest unplug that's still waiting, or fault that has never made a stall.
+pub fn Rig.first_unmet(self) -> Request? {
+  unmet = @unplugs.map((_, unplug) => unplug.request) + @unused_faults.values()
+  unmet.min_by(request => request.number)
 }

@@ -6,8 +6,8 @@ fn new_rig() -> Rig { Rig(descriptors.parse(devices)) }
 // Sends the messages, whether or not they stall, and returns the devices that leave after the last.
 fn Rig.send(edit self, sent: [Message]) -> List<Departure> {
   var departures = List<Departure>()
-  for message in sent {
-    _ = @handle(message) catch _ { Reply.stall }
+  for at, message in sent {
+    _ = @handle(at + 1, message) catch _ { Reply.stall }
     departures = @remove_due(message)
   }
 
@@ -18,7 +18,7 @@ fn Rig.send(edit self, sent: [Message]) -> List<Departure> {
 fn reply_to(sent: [Message]) -> Reply {
   var rig = new_rig()
   _ = rig.send(sent[..sent.size - 1])
-  rig.handle(sent[sent.size - 1])
+  rig.handle(sent.size, sent[sent.size - 1])
 }
 
 fn configured(port: u8, address: u8) -> List<Message> {
@@ -76,7 +76,7 @@ test "a fault needs a device, and the code of a message for one" {
 test "only the seven codes for a device can have a fault" {
   var rig = new_rig(), accepted = List<u8>()
   for code in 0..=255 {
-    _ = rig.handle(:fault(1, u8(code), 0)) catch :no_such_fault { continue }
+    _ = rig.handle(code + 1, :fault(1, u8(code), 0)) catch :no_such_fault { continue }
     accepted.push(u8(code))
   }
 
@@ -99,9 +99,9 @@ test "a fault stalls as many messages as it says, and they leave the hub as it w
   _ = rig.send((configured(1, 9) + [:write(9, 2, [1])])[..steps])
   _ = rig.send([:fault(1, message.code(), count)])
   before = rig.hub
-  for _ in 0..count { expect rig.handle(message) fails :injected }
+  for at in 0..count { expect rig.handle(Int(at) + 10, message) fails :injected }
   expect rig.hub == before
-  expect rig.handle(message) succeeds
+  expect rig.handle(Int(count) + 10, message) succeeds
 }
 
 test "a fault isn't used up by a message that would stall anyway" {
@@ -137,4 +137,25 @@ test "a fault replaces the last with its code, and is forgotten when its device 
   port: u8 = each(1, 3)
   expect reply_to(armed + [:unplug(1, 0), :plug(port, 1), :reset(port)]) == :ack
   expect reply_to(armed + [:unplug(1, 0), :reset(2)]) fails :injected
+}
+
+fn first_unmet_in(sent: [Message]) -> Int? {
+  var rig = new_rig()
+  _ = rig.send(sent)
+  rig.first_unmet()?.number
+}
+
+test first_unmet_in {
+  [:unplug(1, 0), :unplug(2, 1), :count_ports]                            => none
+  [:unplug(3, 1), :fault(3, 0x03, 1), :fault(1, 0x03, 0)]                 => none
+  [:fault(1, 0x03, 9), :reset(1), :fault(1, 0x03, 0)]                     => none
+  [:unplug(2, 2), :fault(1, 0x03, 1), :count_ports]                       => 1
+  [:fault(2, 0x03, 1), :unplug(1, 1)]                                     => 1
+  [:fault(1, 0x03, 1), :fault(2, 0x04, 1), :fault(1, 0x05, 1), :reset(1)] => 2
+  [:fault(1, 0x03, 1), :reset(1), :fault(1, 0x03, 1)]                     => 3
+}
+
+test "a fault that's replaced, cleared or forgotten too soon stays unmet, whatever comes later" {
+  loss: List<Message> = each([], [:fault(1, 0x03, 0)], [:unplug(1, 0), :plug(1, 1)])
+  expect first_unmet_in([Message.fault(1, 0x03, 1)] + loss + [:fault(1, 0x03, 1), :reset(1)]) == 1
 }

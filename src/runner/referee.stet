@@ -16,6 +16,7 @@ pub type Offense =
   | stalled(Message, Refusal)
   | not_stalled(Message)
   | stall_never_came
+  | never_took_effect(Message)
   | malformed(header: List<u8>, DecodeError)
 
 pub fn Breach.describe(self) -> Text {
@@ -25,6 +26,7 @@ pub fn Breach.describe(self) -> Text {
     :not_stalled(message) =>
       "message {@number} ({message.describe()}) was accepted, but a stall was expected"
     :stall_never_came => "message {@number} (expect_stall) has no message after it"
+    :never_took_effect(message) => "message {@number} ({message.describe()}) never took effect"
     :malformed(header, error) =>
       "message {@number} (starting {codec.hex(header)}) {error.description}"
   }
@@ -55,6 +57,9 @@ spec fn is_first_breach(breach: Breach, heard: [Message], replies: [Reply]) -> B
       heard.get(at) == message and replies.get(at) != :stall and is_announced(heard, at)
     :stall_never_came =>
       heard.get(at) == :expect_stall and stalls_as_announced(heard, replies, at + 1)
+    :never_took_effect(message) => heard.get(at) == message
+      and message is :unplug(_, _) | :fault(_, _, 1..=255)
+      and replies.get(at) != :stall
     :malformed(_, _) => 0 <= at <= heard.size
   }
 }
@@ -107,8 +112,8 @@ pub fn Referee.new(layout: Layout) -> Referee {
 }
 
 // Only claims use this, since they can't call `handle` themselves.
-fn rig_after(take rig: Rig, message: Message) -> Rig {
-  _ = rig.handle(message) catch _ { Reply.stall }
+fn rig_after(take rig: Rig, number: Int, message: Message) -> Rig {
+  _ = rig.handle(number, message) catch _ { Reply.stall }
   _ = rig.remove_due(message)
   rig
 }
@@ -117,7 +122,7 @@ pub fn Referee.answer(edit self, message: Message) -> Answer {
   claim @heard == old @heard + [message] and @replies == old @replies + [result.reply]
 
   // The message goes to the hub once, and the reply is the hub's.
-  claim identical(@rig, rig_after(old @rig, message))
+  claim identical(@rig, rig_after(old @rig, @message_count, message))
   claim if old @rig.allows(message) {
     (old @rig.hub).replies_with(message, result.reply)
   } else {
@@ -139,7 +144,7 @@ pub fn Referee.answer(edit self, message: Message) -> Answer {
 
   @message_count += 1
   was_stall_expected = replace(edit @expects_stall, message is :expect_stall)
-  answer = pass_on(edit @rig, edit @excuses, message)
+  answer = pass_on(edit @rig, edit @excuses, @message_count, message)
   @heard = proof_only(@heard + [message])
   @replies = proof_only(@replies + [answer.reply])
   if answer.refusal is some(refusal) {
@@ -153,8 +158,8 @@ pub fn Referee.answer(edit self, message: Message) -> Answer {
   answer
 }
 
-fn pass_on(edit rig: Rig, edit excuses: Excuses, message: Message) -> Answer {
-  var answer = (Answer { reply: rig.handle(message), refusal: none }) catch refusal {
+fn pass_on(edit rig: Rig, edit excuses: Excuses, number: Int, message: Message) -> Answer {
+  var answer = (Answer { reply: rig.handle(number, message), refusal: none }) catch refusal {
     Answer { reply: :stall, refusal, is_excused: refusal is :injected or excuses.covers(message) }
   }
 
@@ -189,6 +194,9 @@ pub fn Referee.finish(edit self) {
   }
 
   if @expects_stall { blame(edit @first_breach, @message_count, :stall_never_came) }
+  if @rig.first_unmet() is some(request) {
+    blame(edit @first_breach, request.number, :never_took_effect(request.message))
+  }
 }
 
 fn blame(edit first_breach: Breach?, number: Int, take offense: Offense) {

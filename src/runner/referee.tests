@@ -145,3 +145,14 @@ test "a stall for a device that left is excused with or without expect_stall" {
   expect breach_in([:unplug(1, 0), :plug(1, 1), :expect_stall, :reset(1)])
     == "message 4 (reset port=1) was accepted, but a stall was expected"
 }
+
+test "trouble that never came fails a test, unless it has another breach" {
+  expect breach_in([:count_ports, :unplug(1, 2), :fault(1, 0x10, 1), :reset(1)])
+    == "message 2 (unplug port=1 delay=2) never took effect"
+  expect breach_in([:fault(1, 0x10, 1), :unplug(1, 0)])
+    == "message 1 (fault port=1 code=10 count=1) never took effect"
+  expect breach_in([:fault(1, 0x04, 1), :end_reset(1)])
+    == "message 2 (end_reset port=1) was stalled: the port isn't in reset"
+  expect breach_in([:unplug(1, 1), :expect_stall])
+    == "message 2 (expect_stall) has no message after it"
+}
