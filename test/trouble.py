@@ -1,0 +1,141 @@
+#!/usr/bin/env python3
+"""Tests unplugs and faults on the built program, $PROGRAM. It runs in an empty folder."""
+import json
+import os
+import subprocess
+import sys
+from pathlib import Path
+
+Path("hub.json").write_text("""{"ports": 2, "devices": [
+  {"port": 1, "descriptor": "aa", "configurations": [
+    {"descriptor": "01", "endpoints": [{"number": 1, "data": "15", "writable": true}]}]},
+  {"descriptor": "bb", "configurations": []}]}""")
+
+# A step has a message's bytes and how it's shown, the same for its reply, and any further lines.
+ACK = "800000", "ack"
+ATTACHED = "8400020100", "status state=attached address=0"
+INJECTED = "810000", "stall: a fault was injected (excused)"
+RESET = "03000101", "reset port=1"
+END_RESET = "04000101", "end_reset port=1"
+SET_ADDRESS = "0500020105", "set_address port=1 address=5"
+READ = "1000020501", "read address=5 endpoint=1"
+GET_CHANGES = "080000", "get_changes"
+EXPECT_STALL = "200000", "expect_stall"
+
+cases = {
+    "PASS moves (16 messages)": [
+        (*RESET, *ACK),
+        (*END_RESET, *ACK),
+        (*SET_ADDRESS, *ACK),
+        ("0700020101", "configure port=1 configuration=1", *ACK),
+        ("110003050199", "write address=5 endpoint=1 payload=99", *ACK),
+        ("2100020100", "unplug port=1 delay=0", *ACK, "6 ! unplugged port=1"),
+        ("2200020201", "plug port=2 device=1", *ACK),
+        (*READ, "810000", "stall: the address isn't configured (excused)"),
+        (*GET_CHANGES, "8200020102", "data payload=0102"),
+        (*GET_CHANGES, "820000", "data payload="),
+        ("02000102", "get_status port=2", *ATTACHED),
+        ("03000102", "reset port=2", *ACK),
+        ("04000102", "end_reset port=2", *ACK),
+        ("0500020205", "set_address port=2 address=5", *ACK),
+        ("0700020201", "configure port=2 configuration=1", *ACK),
+        (*READ, "82000115", "data payload=15"),
+    ],
+    "FAIL pulled: message 8 (set_address port=1 address=5) was stalled: the port hasn't been reset": [
+        ("2100020102", "unplug port=1 delay=2", *ACK),
+        (*RESET, *ACK),
+        (*END_RESET, *ACK, "3 ! unplugged port=1"),
+        (*SET_ADDRESS, "810000", "stall: the port has no device (excused)"),
+        ("2200020102", "plug port=1 device=2", *ACK),
+        (*SET_ADDRESS, "810000", "stall: the port hasn't been reset (excused)"),
+        ("02000101", "get_status port=1", *ATTACHED),
+        (*SET_ADDRESS, "810000", "stall: the port hasn't been reset"),
+    ],
+    "FAIL retries: message 9 (set_address port=1 address=200) was stalled: "
+    "the address isn't between 1 and 127": [
+        ("230003010302", "fault port=1 code=03 count=2", *ACK),
+        (*RESET, *INJECTED),
+        (*EXPECT_STALL, *ACK),
+        (*RESET, *INJECTED),
+        ("02000101", "get_status port=1", *ATTACHED),
+        (*RESET, *ACK),
+        (*END_RESET, *ACK),
+        ("230003010501", "fault port=1 code=05 count=1", *ACK),
+        ("05000201c8", "set_address port=1 address=200",
+         "810000", "stall: the address isn't between 1 and 127"),
+        (*SET_ADDRESS, *INJECTED),
+        (*SET_ADDRESS, *ACK),
+    ],
+    "FAIL unused: message 3 (fault port=1 code=10 count=1) never took effect": [
+        (*EXPECT_STALL, *ACK),
+        ("2200020201", "plug port=2 device=1", "810000", "stall: the device is already plugged in"),
+        ("230003011001", "fault port=1 code=10 count=1", *ACK),
+        ("2100020103", "unplug port=1 delay=3", *ACK),
+        (*RESET, *ACK),
+        (*END_RESET, *ACK),
+    ],
+}
+
+SOURCE = """#!{python}
+import sys
+for message, reply in {exchanges}:
+    sys.stdout.buffer.write(bytes.fromhex(message))
+    sys.stdout.buffer.flush()
+    assert sys.stdin.buffer.read(len(reply) // 2).hex() == reply
+"""
+
+
+def name_in(line):
+    return line.split()[1].rstrip(":")
+
+
+def add_test(folder, name, exchanges):
+    test = Path(folder, name)
+    test.parent.mkdir(exist_ok=True)
+    test.write_text(SOURCE.format(python=sys.executable, exchanges=exchanges))
+    test.chmod(0o755)
+
+
+def run(folder, devices):
+    command = [os.environ["PROGRAM"], folder, "-d", devices, "-j", "4", "--timeout", "60s"]
+    return subprocess.run(command, stdout=subprocess.PIPE, text=True, timeout=120).stdout.splitlines()
+
+
+def expect_equal(actual, expected):
+    assert actual == expected, f"expected {expected}, but got {actual}"
+
+
+# They all run at once, and none sees another's trouble.
+for line, steps in cases.items():
+    add_test("cases", name_in(line), [(step[0], step[2]) for step in steps])
+expect_equal(run("cases", "hub.json"), [*cases, "1 passed, 3 failed"])
+
+for line, steps in cases.items():
+    expected = []
+    for number, (_, message, _, reply, *further) in enumerate(steps, 1):
+        expected += [f"{number} > {message}", f"{number} < {reply}", *further]
+    expect_equal(Path("transcripts", f"{name_in(line)}.log").read_text().splitlines(), expected + [line])
+
+# The largest hub has every fault set on every port, and then all its devices leave together.
+ports = range(1, 256)
+devices = [{"port": port, "descriptor": "", "configurations": []} for port in ports]
+Path("largest.json").write_text(json.dumps({"ports": 255, "devices": devices}))
+all_ports = "080000", "8200ff" + bytes(ports).hex()
+codes = ["03", "04", "05", "06", "07", "10", "11"]
+add_test("largest", "all_leave", [
+    all_ports,
+    *[(f"230003{port:02x}{code}ff", "800000") for port in ports for code in codes],
+    *[(f"210002{port:02x}ff", "800000") for port in reversed(ports)],
+    *[(f"030001{port:02x}", "810000") for port in ports],
+    *[(f"220002{port:02x}{256 - port:02x}", "800000") for port in ports],
+    *[(f"040001{port:02x}", "810000") for port in ports],
+    all_ports,
+])
+expect_equal(
+    run("largest", "largest.json"),
+    ["FAIL all_leave: message 3 (fault port=1 code=04 count=255) never took effect", "0 passed, 1 failed"],
+)
+expect_equal(
+    [line for line in Path("transcripts/all_leave.log").read_text().splitlines() if "!" in line],
+    [f"{1 + 255 * 9} ! unplugged port={port}" for port in ports],
+)
