@@ -1,3 +1,5 @@
+import ./model { Model, Outcome, model_file }
+
 fn new_referee() -> Referee {
   Referee(
     descriptors.parse(
@@ -155,4 +157,87 @@ test "trouble that never came fails a test, unless it has another breach" {
     == "message 2 (end_reset port=1) was stalled: the port isn't in reset"
   expect breach_in([:unplug(1, 1), :expect_stall])
     == "message 2 (expect_stall) has no message after it"
+}
+
+// With so few values, generated steps often meet on one port, device or address.
+type Number = u8 where 1 <= it <= 3
+type Small = u8 where it <= 2
+
+table Call       | code: u8 {
+  count_ports    | 0x01
+  get_status     | 0x02
+  reset          | 0x03
+  end_reset      | 0x04
+  set_address    | 0x05
+  get_descriptor | 0x06
+  configure      | 0x07
+  get_changes    | 0x08
+  read           | 0x10
+  write          | 0x11
+  expect_stall   | 0x20
+}
+
+fn Call.coded(self, port: u8, address: u8) -> (u8, Message) {
+  message: Message = match self {
+    :count_ports => :count_ports
+    :get_status => :get_status(port)
+    :reset => :reset(port)
+    :end_reset => :end_reset(port)
+    :set_address => :set_address(port, address)
+    :get_descriptor => :get_descriptor(port, 0)
+    :configure => :configure(port, 1)
+    :get_changes => :get_changes
+    :read => :read(address, 1)
+    :write => :write(address, 1, [port])
+    :expect_stall => :expect_stall
+  }
+
+  (@code, message)
+}
+
+type Step =
+  | call(Call, port: Number, address: Small)
+  | enumerate(port: Number, address: Small)
+  | use_address(address: Small)
+  | unplug(port: Number, delay: Small)
+  | plug(port: Number, device: Number)
+  | fault(port: Number, Call, count: Small)
+
+fn Step.coded(self) -> List<(u8, Message)> {
+  enumeration: [Call] = [:reset, :end_reset, :set_address, :get_descriptor, :configure]
+  requests: [Call] = [:read, :write, :read]
+  match self {
+    :call(call, port, address) => [call.coded(port, address)]
+    :enumerate(port, address) => enumeration.map(call => call.coded(port, address))
+    :use_address(address) => requests.map(call => call.coded(1, address))
+    :unplug(port, delay) => [(0x21, :unplug(port, delay))]
+    :plug(port, device) => [(0x22, :plug(port, device))]
+    :fault(port, call, count) => [(0x23, :fault(port, call.code, count))]
+  }
+}
+
+// A careful test announces each stall that has no excuse, so that its verdict turns on its trouble.
+test "replies, excuses and verdicts agree with a plain model" (
+  steps: List<Step>,
+  is_careful: Bool,
+) {
+  var referee = Referee(descriptors.parse(model_file())), plain = Model()
+  for (code, message) in steps.flat_map(step => step.coded()) {
+    if is_careful {
+      if message is :expect_stall { continue }
+      var trial = copy plain
+      if trial.answer(code, message) is Outcome { reply: :stall, is_excused: false, .. } {
+        _ = plain.answer(0x20, :expect_stall)
+        _ = referee.answer(:expect_stall)
+      }
+    }
+
+    Answer { reply, is_excused, departures, .. } = referee.answer(message)
+    emptied_ports = departures.map(departure => departure.port)
+    expect Outcome { reply, is_excused, emptied_ports } == plain.answer(code, message)
+
+    var ended = copy referee
+    ended.finish()
+    expect ended.first_breach?.number == plain.verdict()
+  }
 }
