@@ -10,8 +10,9 @@ The example's tests are in Python, and one has a bug for the bench to find:
 
     PASS enumerates (18 messages)
     PASS handles_stall (2 messages)
+    PASS recovers (29 messages)
     FAIL skips_reset: message 2 (set_address port=1 address=5) was stalled: the port hasn't been reset
-    2 passed, 1 failed
+    3 passed, 1 failed
 
 | Option | Meaning | Default |
 |-|-|-|
@@ -50,9 +51,13 @@ payload, which has 0 to 1,024. So `05 00 02 01 09` gives the device on port 1 th
 | 05 | set_address | port, address | default | It's addressed | ack |
 | 06 | get_descriptor | port, index | default or later | Index 0 is the device's, and N is configuration N's | data |
 | 07 | configure | port, configuration | addressed or later | It's configured | ack |
+| 08 | get_changes | | | It lists the ports that gained or lost a device | data |
 | 10 | read | address, endpoint | configured | | data |
 | 11 | write | address, endpoint, payload | configured | Later reads return the payload | ack |
 | 20 | expect_stall | | | The next message has to stall | ack |
+| 21 | unplug | port, delay | in any state | It leaves, after the delay | ack |
+| 22 | plug | port, device | unplugged | It's on the port, and attached | ack |
+| 23 | fault | port, code, count | in any state | Its next messages with that code stall | ack |
 
 | Code | Reply | Body |
 |-|-|-|
@@ -62,10 +67,51 @@ payload, which has 0 to 1,024. So `05 00 02 01 09` gives the device on port 1 th
 | 83 | ports | count |
 | 84 | status | state (0 empty, 1 attached, 2 reset, 3 default, 4 addressed, 5 configured), address (0 if none) |
 
-Codes are in hex. Ports and configurations are numbered from 1. An address is from 1 to 127, and has
-to be unused on that hub. The hub stalls any message that it can't carry out, and that fails the
-test unless `expect_stall` came just before. A message that's truncated, is overlong or has an
-unknown code always fails the test. It gets no reply, and the hub closes the test's input.
+Codes are in hex. Ports, devices and configurations are numbered from 1. An address is from 1 to 127,
+and has to be unused on that hub. The hub stalls any message that it can't carry out, and that fails
+the test unless `expect_stall` came just before or the stall is excused, as below. A message that's
+truncated, is overlong or has an unknown code always fails the test. It gets no reply, and the hub
+closes the test's input.
+
+## Unplugs and faults
+A test can set up trouble and then call its driver, as [example/tests/recovers](example/tests/recovers)
+does.
+- `get_changes` lists the ports that gained or lost a device since the last `get_changes`, ascending,
+  one byte each. The first also lists those that began with one.
+- `unplug` empties the port once `delay` more messages with codes below 20 have been answered,
+  whatever their port or reply. 0 means at once. The device's address is freed, and its faults and
+  written data are forgotten. It stalls if the port has no device, or already has an unplug waiting.
+- `plug` puts an unplugged device on an empty port, and otherwise stalls. The device gets no address
+  until it has been reset there.
+- `fault` makes the hub stall the next `count` messages with that code for this port's device,
+  counting only those that it would otherwise accept. Reads and writes are for the device that has
+  their address. Such a stall leaves the device as it was, so a stalled reset isn't a reset. A fault
+  replaces that device's last one with the same code, so count 0 clears it. It stalls if the port has
+  no device, or the code isn't 03 to 07, 10 or 11.
+
+A driver can't announce the stalls that follow. So these, and no others, are excused, and don't fail a
+test with or without `expect_stall`:
+- A stall that a fault made.
+- After a device leaves, a stall of codes 03 to 07 for its port, or of a read or write to the address
+  that it had. This lasts, even past a `plug`, until the driver could know: a `get_changes`, or a
+  `get_status` or accepted `reset` for that port. The address also loses its excuse when it's given out
+  again.
+
+Trouble that never came fails a test. If it ends with no other broken rule, but an unplug is still
+waiting, or an accepted fault with a count above 0 never made a stall, the earliest of those is named:
+
+    FAIL NAME: message 3 (fault port=1 code=10 count=1) never took effect
+
+A transcript marks each excused stall, and has a line for each device that leaves, after the reply
+that it followed. If several leave together, lower ports come first.
+
+    1 > fault port=1 code=03 count=1
+    1 < ack
+    2 > unplug port=1 delay=1
+    2 < ack
+    3 > reset port=1
+    3 < stall: a fault was injected (excused)
+    3 ! unplugged port=1
 
 ## The file of descriptors
 It's JSON, as in [example/devices.json](example/devices.json):
@@ -74,7 +120,8 @@ It's JSON, as in [example/devices.json](example/devices.json):
       {"port": 1, "descriptor": "12 34 00 01", "configurations": [
         {"descriptor": "01", "endpoints": [{"number": 1, "data": "00 15", "writable": true}]}]}]}
 
-A hub has 1 to 255 ports. Descriptors and data are up to 1,024 bytes, which the hub passes on without
+A hub has 1 to 255 ports, and up to 255 devices, which are numbered in the file's order. One with no
+`port` begins unplugged. Descriptors and data are up to 1,024 bytes, which the hub passes on without
 reading them. Each byte is two hex digits, and there may be spaces between bytes. An endpoint is empty
 and read-only unless the file says otherwise.
 
@@ -125,7 +172,7 @@ That only a running test gets a result is checked on every call, and the bench p
 | Folder | What it has |
 |-|-|
 | src/wire | Messages and replies as bytes |
-| src/hub | The file of descriptors, and the hub's state machine |
+| src/hub | The file of descriptors, the hub's state machine, and its unplugs and faults |
 | src/runner | Judging a test, running the processes, and writing transcripts |
 | proofs | Proofs that took a long search, which `stet prove` saves |
 | test | Scripts that try the built program with real processes, signals and floods |

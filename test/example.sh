@@ -8,7 +8,8 @@ code=0
 diff - out <<'END'
 PASS enumerates (18 messages)
 PASS handles_stall (2 messages)
+PASS recovers (29 messages)
 FAIL skips_reset: message 2 (set_address port=1 address=5) was stalled: the port hasn't been reset
-2 passed, 1 failed
+3 passed, 1 failed
 END
 test $code = 1

@@ -3,7 +3,8 @@ import struct
 import sys
 
 COUNT_PORTS, GET_STATUS, RESET, END_RESET, SET_ADDRESS, GET_DESCRIPTOR, CONFIGURE = range(1, 8)
-READ, WRITE, EXPECT_STALL = 0x10, 0x11, 0x20
+GET_CHANGES, READ, WRITE = 0x08, 0x10, 0x11
+EXPECT_STALL, UNPLUG, PLUG, FAULT = range(0x20, 0x24)
 STALL = 0x81
 ATTACHED = 1
 
