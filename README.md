@@ -128,12 +128,19 @@ and read-only unless the file says otherwise.
 ## What's proved
 **The hub**
 - A hub accepts an address exactly when the port is in the default state, and the address is from 1
-  to 127 and unused. A port only gets to that state by its own reset.
-- No two devices on a hub share an address, and a stalled message changes nothing in the hub.
+  to 127 and unused, unless a fault stalls it. A port only gets to that state by its own accepted
+  reset, since its device was plugged in.
+- No two devices on a hub share an address, and no device is on two ports. Only a device that's on a
+  port answers.
+- A stalled message changes no device's state, address or data, even if a fault stalled it. It can
+  still end an unplug's delay.
 - A read or a write to an address that isn't configured gets a stall, which carries no data.
-- The hub accepts just the messages that the table above allows, with that effect and that reply.
-  Its descriptors are those of the devices that it was given. Each `configure` puts the endpoints
-  back as they were given, and a write changes only the endpoint that it names.
+- Apart from faults, the hub accepts just the messages that this page allows, with that effect and
+  that reply. Its descriptors are those of the devices that it was given. Each `configure` puts the
+  endpoints back as they were given, and a write changes only the endpoint that it names.
+- A fault stalls just the messages with its code, for its device, that would otherwise be accepted,
+  until its count is used up, it's replaced or the device leaves.
+- A device leaves exactly when its delay is over, and its address, faults and written data go with it.
 
 **The bytes**
 - The decoder returns the very message that was sent, and an error for a truncated or overlong one.
@@ -144,10 +151,14 @@ and read-only unless the file says otherwise.
   there's no room for are kept, and no more messages are answered while they wait.
 
 **The verdict**
-- A test is found to break the rules exactly when a message is stalled without `expect_stall` before
-  it, is accepted with one, or is malformed, or when its last message is `expect_stall`. So one
-  whose bytes end in a truncated message has always broken them.
+- A test is found to break the rules exactly when a message is stalled with no excuse and no
+  `expect_stall` before it, is accepted with one, or is malformed, when its last message is
+  `expect_stall`, or when an unplug or a fault never took effect. So one whose bytes end in a
+  truncated message has always broken them.
+- A stall is excused exactly when a fault made it, or it's for the port or the address of a device
+  that left, and nothing since has ended that excuse.
 - The finding that's kept is about the first such message, and it's the one in the test's result.
+  Trouble that never came is named only if there's no other finding, and then it's the earliest.
 - A result is a pass only if it has exit code 0, no broken rule and no failure of its transcript. So
   a timeout or a crash is a failure.
 - If the run comes to an end, each test that was found has had exactly one result handed on for
@@ -163,7 +174,8 @@ are proved not to panic, and nothing proves that a run ends. These are only test
 - That no test fails because the others have used up the open files.
 - Passing each test's output to its own hub, offering it waiting replies again, and the pipes.
 - That a payload's limit is 1,024 bytes. The proofs take that number from the code.
-- Transcripts, that NAME.stderr has all that its test logged, and the reason that's given for a stall.
+- Transcripts, with their lines for excuses and unplugs, that NAME.stderr has all that its test
+  logged, and the reason that's given for a stall.
 - That a result which is handed on gets printed, the printed lines and the bench's exit code.
 
 That only a running test gets a result is checked on every call, and the bench panics otherwise.

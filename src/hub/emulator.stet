@@ -87,6 +87,20 @@ pub fn Hub.new(layout: Layout) -> Hub {
 
   var slots = Map<u8, Slot>(), has_changed = [false; 256]
   for at, device in layout.devices {
+    invariant every port, slot in slots {
+      slot.stage is :attached
+        and 1 <= slot.device_number <= at
+        and layout.devices[slot.device_number - 1].port == port
+    }
+
+    invariant every done in 0..at {
+      if layout.devices[done].port is some(port) {
+        slots.get(port) is some(slot) and slot.device_number == done + 1
+      }
+    }
+
+    invariant every port: u8 { has_changed[port] == slots.has(port) }
+
     if device.port is some(port) {
       slots[port] = Slot { device_number: u8(at + 1), stage: :attached }
       has_changed[port] = true
@@ -138,6 +152,20 @@ pub spec fn Hub.endpoint(self, port: u8, number: u8) -> Endpoint? {
 
 pub spec fn numbered(endpoints: [Endpoint], number: u8) -> Endpoint? {
   endpoints[try endpoints.find_where(endpoint => endpoint.number == number)]
+}
+
+// Whether the port is just as it was: its device, and that device's state, address and data.
+pub spec fn Hub.is_same_port(self, before: Hub, port: u8) -> Bool {
+  @slots.get(port) == before.slots.get(port) and @has_changed[port] == before.has_changed[port]
+}
+
+// Whether the message is for the device on this port.
+pub spec fn Hub.is_for(self, message: Message, port: u8) -> Bool {
+  match message.target() {
+    some(:port(named)) => named == port and @state(port) is not :empty
+    some(:address(address)) => address != 0 and @address(port) == address
+    none => false
+  }
 }
 
 // Whether README.md's table of messages lets the hub carry this one out.
@@ -270,6 +298,12 @@ pub fn Hub.handle(edit self, message: Message) -> Reply fails Refusal {
     old @is_configured(address) or fails
   }
 
+  // An unplugged device never answers: whatever does is on a port.
+  claim if succeeds and message.target() is not none {
+    any port: u8 { old @is_for(message, port) }
+  }
+
+  claim never fails Refusal.injected
   claim if fails { identical(self, old self) }
   claim never panics
 
@@ -296,6 +330,7 @@ pub fn Hub.handle(edit self, message: Message) -> Reply fails Refusal {
 // Fails if `handle` would, but leaves the message undone.
 pub fn Hub.check(self, message: Message) fails Refusal {
   claim succeeds == @allows(message)
+  claim never fails Refusal.injected
 
   match message {
     :count_ports | :get_changes | :expect_stall => {}
@@ -326,9 +361,19 @@ pub fn Hub.port_of(self, target: Target) -> u8? {
 // A device that has left its port, and the address that it had.
 pub data Departure { port: u8, address: u8? }
 
+pub spec fn Hub.departure(self, port: u8) -> Departure {
+  Departure { port, address: if @address(port) == 0 { none } else { @address(port) } }
+}
+
 // Only a slot has a state, an address and written data, so they all go with it.
 pub fn Hub.remove(edit self, port: u8) -> Departure {
   require @state(port) is not :empty
+
+  claim result == old @departure(port)
+  claim @state(port) is :empty and @has_changed[port]
+  claim @port_count == old @port_count and @devices == old @devices
+  claim every other: u8 { other == port or @is_same_port(old self, other) }
+  claim never panics
 
   address = @slots[port].address()
   @slots.swap_remove(port)
@@ -352,8 +397,18 @@ fn Hub.status(self, port: u8) -> Reply {
 }
 
 fn Hub.take_changes(edit self) -> Payload {
+  claim every at in 1..result.size { result[at - 1] < result[at] }
+  claim every port: u8 {
+    result.has(port) == old @has_changed[port] and not @has_changed[port]
+  }
+
+  claim identical(self, Hub { ..old self, has_changed: @has_changed })
+
   var ports = List<u8>()
   for port, has_changed in @has_changed {
+    invariant ports.size <= port and every at in 1..ports.size { ports[at - 1] < ports[at] }
+    invariant every each: u8 { ports.has(each) == (each < port and @has_changed[each]) }
+
     if has_changed { ports.push(u8(port)) }
   }
 
@@ -438,6 +493,7 @@ fn Hub.configure(edit self, port: u8, number: u8) {
 
 fn Hub.port_at(self, address: u8) -> u8? {
   claim if result is some(port) { @address(port) == address }
+  claim (result is none) == (address == 0 or not @is_in_use(address))
 
   for port, slot in @slots {
     if slot.address() is some(held) and held == address { return port }

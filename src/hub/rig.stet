@@ -23,39 +23,147 @@ pub type Rig {
   // The earliest fault with each key that hasn't made a stall. It stays here if it's replaced or
   // its device leaves. Later ones needn't be kept, so a flood of faults can't fill the memory.
   unused_faults: Map<FaultKey, Request> = Map(),
+  // Every unplug and fault that has been accepted and has yet to take effect.
+  pub readonly unmet: ProofOnly<List<Request>> = proof_only([]),
 }
   claim every port, _ in @unplugs { @hub.state(port) is not :empty }
+  claim every port, unplug in @unplugs {
+    @unmet.has(unplug.request) and unplug.request.message is :unplug(named, _) and named == port
+  }
+  claim every key, fault in @faults { is_fault_for(fault.request, key) }
+  claim every key, request in @unused_faults { @unmet.has(request) and is_fault_for(request, key) }
 
-pub fn Rig.new(layout: Layout) -> Rig { Rig { hub: Hub(layout) } }
+  // What's unmet is kept, unless it comes after a fault that can no longer take effect.
+  claim every request in @unmet {
+    match request.message {
+      :unplug(port, _) => @unplugs.get(port)?.request == request
+      :fault(port, code, 1..=255) => @unused_faults.get((port, code)) is some(kept)
+        and (kept == request
+          or (kept.number < request.number and @faults.get((port, code))?.request != kept))
+      else => false
+    }
+  }
+
+  claim every method {
+    @hub.port_count == old @hub.port_count and @hub.devices == old @hub.devices
+  }
+
+spec fn is_fault_for(request: Request, key: FaultKey) -> Bool {
+  request.message is :fault(port, code, _) and key == (port, code)
+}
+
+pub fn Rig.new(layout: Layout) -> Rig {
+  claim identical(result.hub, Hub(layout)) and result.unmet == []
+  claim every port: u8 {
+    result.delay(port) is none and every code: u8 { result.stalls_left(port, code) == 0 }
+  }
+
+  Rig { hub: Hub(layout) }
+}
 
 // How many more messages have to be answered before the port's device leaves.
 pub spec fn Rig.delay(self, port: u8) -> u8? { @unplugs.get(port)?.delay }
 
+pub spec fn Rig.stalls_left(self, port: u8, code: u8) -> u8 {
+  @faults.get((port, code))?.stalls_left else 0
+}
+
+// Whether a fault stalls this message.
+pub spec fn Rig.is_faulted(self, message: Message) -> Bool {
+  @hub.allows(message) and any port: u8 {
+    @hub.is_for(message, port) and @stalls_left(port, message.code()) > 0
+  }
+}
+
 // Whether README.md's table of messages lets this one be carried out.
 pub spec fn Rig.allows(self, message: Message) -> Bool {
-  @hub.allows(message) and not (message is :unplug(port, _) and @delay(port) is not none)
+  @hub.allows(message)
+    and not @is_faulted(message)
+    and not (message is :unplug(port, _) and @delay(port) is not none)
+}
+
+spec fn without(requests: [Request], met: Request) -> [Request] {
+  requests.filter(request => request != met)
+}
+
+// Only claims use this, since they can't call `handle` themselves.
+fn hub_after(take hub: Hub, message: Message) -> Hub {
+  _ = hub.handle(message) catch _ { Reply.stall }
+  hub
 }
 
 // A failure means that the message is stalled. Either way, call `remove_due` next.
 pub fn Rig.handle(edit self, number: Int, message: Message) -> Reply fails Refusal {
+  proved require every request in @unmet { request.number < number }
+
+  claim succeeds == old @allows(message)
+  claim (fails Refusal.injected) == old @is_faulted(message)
+  claim if succeeds {
+    (old @hub).replies_with(message, result) and identical(@hub, hub_after(old @hub, message))
+  }
+
+  // No stall, not even a fault's, changes a device's state, address or data.
+  claim if fails { identical(@hub, old @hub) }
+
+  // Only a `fault` gives a device stalls to make, and each one that's made is counted.
+  claim every port: u8 {
+    every code: u8 {
+      before = old @stalls_left(port, code)
+      @stalls_left(port, code) == match message {
+        :fault(named, chosen, count) if succeeds and named == port and chosen == code => Int(count)
+        _ if fails Refusal.injected and @hub.is_for(message, port) and message.code() == code =>
+          before - 1
+        else => Int(before)
+      }
+    }
+  }
+
+  claim every port: u8 {
+    @delay(port) == match message {
+      :unplug(named, delay) if succeeds and named == port => some(delay)
+      else => old @delay(port)
+    }
+  }
+
+  // A request is unmet from when it's accepted. A fault is met only by a stall that it makes.
+  claim if succeeds and message is :unplug(_, _) | :fault(_, _, 1..=255) {
+    @unmet == old @unmet + [Request { number, message }]
+  } else if fails Refusal.injected {
+    every key, fault in old @faults {
+      if @hub.is_for(message, key.0) and message.code() == key.1 {
+        @unmet == without(old @unmet, fault.request)
+      }
+    }
+  } else {
+    @unmet == old @unmet
+  }
+
+  claim never panics
+
   if @fault_for(message) is some(key) {
     // The driver's own mistakes come first, and don't use up the fault.
     @hub.check(message)
     edit fault = @faults[key]
     fault.stalls_left -= 1
     if @unused_faults.get(key) == fault.request { @unused_faults.swap_remove(key) }
+    @unmet = proof_only(without(@unmet, fault.request))
     fail Refusal.injected
   }
 
   reply = @hub.handle(message)
   if message is :unplug(port, delay) {
     if @unplugs.has(port) { fail Refusal.already_leaving }
-    @unplugs[port] = Unplug { request: Request { number, message }, delay }
+    request = Request { number, message }
+    @unmet = proof_only(@unmet + [request])
+    @unplugs[port] = Unplug { request, delay }
   } else if message is :fault(port, code, count) {
     key = (port, code)
     request = Request { number, message }
     @faults[key] = Fault { request, stalls_left: count }
-    if count > 0 and not @unused_faults.has(key) { @unused_faults[key] = request }
+    if count > 0 {
+      @unmet = proof_only(@unmet + [request])
+      if not @unused_faults.has(key) { @unused_faults[key] = request }
+    }
   }
 
   reply
@@ -68,28 +176,126 @@ fn Rig.fault_for(self, message: Message) -> FaultKey? {
   if (try @faults.get(key)).stalls_left > 0 { key } else { none }
 }
 
+pub spec fn Rig.delay_after(self, port: u8, answered: Message) -> u8? {
+  delay = try @delay(port)
+  if answered.code() < 0x20 and delay > 0 { delay - 1 } else { delay }
+}
+
 // Unplugs the devices whose delay is over now that this message has been answered, lowest port
 // first.
 pub fn Rig.remove_due(edit self, answered: Message) -> List<Departure> {
-  var due = List<u8>()
-  for port, edit unplug in @unplugs {
-    if answered.code() < 0x20 and unplug.delay > 0 { unplug.delay -= 1 }
-    if unplug.delay == 0 { due.push(port) }
+  claim every port: u8 {
+    if old @delay_after(port, answered) == 0 {
+      result.has(old @hub.departure(port)) and @is_cleared(port)
+    } else {
+      @hub.is_same_port(old @hub, port)
+        and @delay(port) == old @delay_after(port, answered)
+        and every code: u8 { @stalls_left(port, code) == old @stalls_left(port, code) }
+    }
   }
 
-  due.sort()
+  claim every departure in result {
+    old @delay_after(departure.port, answered) == 0
+      and departure == (old @hub).departure(departure.port)
+  }
+
+  // An unplug is met when its device leaves, and nothing else is.
+  claim every request: Request {
+    @unmet.has(request)
+      == (old @unmet.has(request)
+        and not (request.message is :unplug(port, _) and old @delay_after(port, answered) == 0))
+  }
+
+  claim never panics
+
+  due = @count_down(answered)
+  spec counted = self
   var departures = List<Departure>()
-  for port in due {
-    @unplugs.swap_remove(port)
-    @faults.retain((key, _) => key.0 != port)
-    departures.push(@hub.remove(port))
+  for at, port in due {
+    invariant departures == due[..at].map(each => counted.hub.departure(each))
+    invariant every each: u8 {
+      if due[..at].has(each) { @is_cleared(each) } else { @is_same_port(counted, each) }
+    }
+
+    invariant every request: Request {
+      @unmet.has(request)
+        == (counted.unmet.has(request)
+          and not (request.message is :unplug(named, _) and due[..at].has(named)))
+    }
+
+    departures.push(@remove(port))
   }
 
   departures
 }
 
+// Whether the port's device has left, and its trouble with it.
+pub spec fn Rig.is_cleared(self, port: u8) -> Bool {
+  @hub.state(port) is :empty
+    and @hub.has_changed[port]
+    and @delay(port) is none
+    and every code: u8 { @stalls_left(port, code) == 0 }
+}
+
+spec fn Rig.is_same_port(self, before: Rig, port: u8) -> Bool {
+  @hub.is_same_port(before.hub, port)
+    and @delay(port) == before.delay(port)
+    and every code: u8 { @stalls_left(port, code) == before.stalls_left(port, code) }
+}
+
+// Returns the ports whose delay is over.
+fn Rig.count_down(edit self, answered: Message) -> List<u8> {
+  claim identical(self, Rig { ..old self, unplugs: @unplugs })
+  claim every port: u8 {
+    @delay(port) == old @delay_after(port, answered) and result.has(port) == (@delay(port) == 0)
+  }
+
+  claim every at, port in result {
+    every earlier in 0..at { result[earlier] < port }
+  }
+
+  if answered.code() < 0x20 {
+    for _, edit unplug in @unplugs {
+      if unplug.delay > 0 { unplug.delay -= 1 }
+    }
+  }
+
+  var due = List<u8>()
+  for port, unplug in @unplugs {
+    invariant due.all_distinct(each => each) and every each in due { not _rest.has(each) }
+
+    if unplug.delay == 0 { due.push(port) }
+  }
+
+  spec unsorted = due
+  due.sort()
+  proof permutation_distinct(unsorted, due, each => each)
+  due
+}
+
+fn Rig.remove(edit self, port: u8) -> Departure {
+  require @unplugs.has(port)
+
+  claim result == old @hub.departure(port) and @is_cleared(port)
+  claim every other: u8 { other == port or @is_same_port(old self, other) }
+  claim every request: Request {
+    @unmet.has(request)
+      == (old @unmet.has(request) and not (request.message is :unplug(named, _) and named == port))
+  }
+
+  @unmet = proof_only(without(@unmet, @unplugs[port].request))
+  @unplugs.swap_remove(port)
+  @faults.retain((key, _) => key.0 != port)
+  @hub.remove(port)
+}
+
 // The earliest unplug that's still waiting, or fault that has never made a stall.
 pub fn Rig.first_unmet(self) -> Request? {
-  unmet = @unplugs.map((_, unplug) => unplug.request) + @unused_faults.values()
-  unmet.min_by(request => request.number)
+  claim match result {
+    none => @unmet == []
+    some(first) => @unmet.has(first) and every request in @unmet { first.number <= request.number }
+  }
+
+  kept = @unplugs.map((_, unplug) => unplug.request) + @unused_faults.values()
+  kept.min_by(request => request.number)
 }

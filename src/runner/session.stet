@@ -74,6 +74,8 @@ pub fn Session.serve(edit self, max_messages: Size) -> List<u8> {
   for count in 0..max_messages {
     invariant @referee.heard.size == before.heard.size + count
     invariant @is_garbled == old @is_garbled and @received == old @received
+    invariant before.first_breach is not none
+      or (@referee.first_breach is none) == (not @is_garbled and @referee.has_kept_rules())
 
     // The bytes keep up with the referee, one reply at a time.
     invariant replies.stream_of(@referee.replies) == replies.stream_of(before.replies) + bytes
@@ -93,7 +95,10 @@ pub fn Session.finish(edit self) {
 
   claim if old @referee.first_breach is none {
     (@referee.first_breach is none)
-      == (not @is_garbled and @referee.has_kept_rules() and not @referee.is_owed_stall())
+      == (not @is_garbled
+        and @referee.has_kept_rules()
+        and not @referee.is_owed_stall()
+        and not @referee.is_owed_trouble())
   }
 
   // Bytes that are whole messages are heard as just those messages, and aren't called malformed.
