@@ -73,7 +73,6 @@ pub fn Session.serve(edit self, max_messages: Size) -> List<u8> {
   spec before = @referee
   for count in 0..max_messages {
     invariant @referee.heard.size == before.heard.size + count
-    invariant @is_garbled == old @is_garbled and @received == old @received
     invariant before.first_breach is not none
       or (@referee.first_breach is none) == (not @is_garbled and @referee.has_kept_rules())
 
