@@ -128,8 +128,11 @@ pub type Referee {
     }
   }
 
-  // The hub only changes when it hears a message.
-  claim every method { @heard.size > old @heard.size or identical(@rig, old @rig) }
+  // The hub and the excuses only change when it hears a message.
+  claim every method {
+    @heard.size > old @heard.size
+      or (identical(@rig, old @rig) and identical(@excuses, old @excuses))
+  }
 
   // Nothing that a test does later replaces its first breach, or clears it.
   claim every method {
