@@ -1,5 +1,10 @@
 # Notes
 
+## Open questions
+- **What address should a device have if it begins configured on a port above 127?** The ticket gives
+  it its port's number, but SPEC.md and rule 2 allow no address above 127, and no test could enumerate
+  it that way. So the file is refused. The alternative is to let the file name another address.
+
 ## Rules that must always hold
 1. A hub accepts an address for a port only after that port has been reset.
 2. An address is between 1 and 127, and no two devices on a hub share one.
@@ -18,6 +23,8 @@
 13. A message that a fault stalls leaves its device's state, address and data as they were. A stalled
     reset isn't a reset.
 14. A test never passes if an unplug or a fault that it set up never took effect.
+15. A device that begins configured answers just as it would if the test had enumerated it.
+16. Every test begins from the file of descriptors, whatever another test did to its devices.
 
 ## Other rules
 - Results are printed in the order of the tests' names, each as soon as those before it are known.
@@ -32,7 +39,9 @@
 - A device leaves after the reply to the message that ends its delay. So if that's a `get_changes`,
   a `get_status` or a `reset`, the driver couldn't know from it, and the excuse begins afterward.
 - `get_changes` lists a port once, even if it has the same device again by then.
-- A `port` of `null` in the file of descriptors is the same as none.
+- A `port` or a `configured` of `null` in the file of descriptors is the same as none.
+- `configured` only says how a device begins. Once it has left, it's attached wherever it's plugged
+  in, even on its first port. The address that it began with is in use until it's reset or leaves.
 - A test that sends nothing passes if it exits with 0. Its line says "0 messages".
 - A device stays in reset until the host ends that, and needs a new reset to change its address.
 - A reset or a `configure` puts the device's endpoints back as the file has them.
