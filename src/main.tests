@@ -569,6 +569,61 @@ test "a file may have unplugged devices, up to 255 in all, but none on port 0" {
   })
 }
 
+// A device with `count` configurations. `members` come first, and each has a comma after it.
+fn device_with(members: Str, count: Size) -> Text {
+  configurations = List.filled_by(count, at => `{"descriptor": "0` + "{at + 1}\"}").join(", ")
+  "\{{members} \"descriptor\": \"aa\", \"configurations\": [{configurations}]}"
+}
+
+fn run_with_devices(ports: Int, listed: [Text]) -> CommandResult {
+  write_file("hub.json", "\{\"ports\": {ports}, \"devices\": [{listed.join(", ")}]}")
+  write_file("tests/lost", "#!/bin/sh\n")
+  run_command("tests -d hub.json")
+}
+
+test "a file may have devices that begin configured, beside others" {
+  with_bench(() => {
+    ran = CommandResult { exit_code: 1, stdout: "{lost_line("lost")}0 passed, 1 failed\n" }
+    expect run_with_devices(1, [device_with(`"port": 1, "configured": 1,`, 1)]) == ran
+
+    mixed = [
+      device_with(`"port": 4, "configured": 3,`, 3),
+      device_with(`"port": 1,`, 0),
+      device_with("", 1),
+      device_with(`"port": 2, "configured": 1,`, 2),
+    ]
+    expect run_with_devices(4, mixed) == ran
+
+    nulls = [
+      device_with(`"port": 1, "configured": null,`, 0),
+      device_with(`"configured": null,`, 1),
+    ]
+    expect run_with_devices(2, nulls) == ran
+  })
+}
+
+fn refused_device(at: Int, problem: Str) -> CommandResult {
+  CommandResult { exit_code: 2, stderr: "hubbench: hub.json: \"devices[{at}]\": {problem}\n" }
+}
+
+test "a file is refused if one of its devices can't begin configured as it says" {
+  with_bench(() => {
+    lacking = "begins configured with a configuration that it lacks"
+    two = [device_with(`"port": 1,`, 2), device_with(`"port": 2, "configured": 2,`, 1)]
+    expect run_with_devices(2, two) == refused_device(1, lacking)
+    expect run_with_devices(1, [device_with(`"port": 1, "configured": 0,`, 1)])
+      == refused_device(0, lacking)
+    expect run_with_devices(2, [device_with(`"configured": 1,`, 1)])
+      == refused_device(0, "begins configured, but has no port")
+    expect run_with_devices(128, [device_with(`"port": 128, "configured": 1,`, 1)])
+      == refused_device(
+        0,
+        "begins configured on a port above 127, whose number can't be its address",
+      )
+    expect read_file("transcripts/lost.log") is none
+  })
+}
+
 test "two runs can't share a folder of transcripts" {
   with_bench(() => {
     add_test("slow", [:sleep(5s)])

@@ -24,8 +24,14 @@ pub type PortCount = u8 where it >= 1
 pub type Devices = List<Device> where it.size <= 255
 
 // The hub passes descriptors on without reading them, so they can be in any format, or broken on
-// purpose. Configurations are numbered from 1. A device with no port begins unplugged.
-pub data Device { port: u8?, descriptor: Hex, configurations: Configurations }
+// purpose. Configurations are numbered from 1. A device with no port begins unplugged. One that's
+// `configured` begins in that configuration, and its address is the number of its port.
+pub data Device { port: u8?, configured: Int?, descriptor: Hex, configurations: Configurations }
+  where configured is not some(number) or 1 <= number <= configurations.size,
+    "begins configured with a configuration that it lacks",
+    configured is none or port is not none, "begins configured, but has no port",
+    configured is none or port is not some(address) or address <= 127,
+    "begins configured on a port above 127, whose number can't be its address"
 
 pub type Configurations = List<Configuration> where it.size <= 255
 

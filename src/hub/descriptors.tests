@@ -22,6 +22,7 @@ test "a device is read with its configurations and endpoints" {
   expect layout.devices == [
     Device {
       port: 2,
+      configured: none,
       descriptor: Hex { bytes: [0x12, 0xab, 0xcd] },
       configurations: [Configuration { descriptor: Hex { bytes: [9] }, endpoints }],
     },
@@ -90,4 +91,42 @@ test "any number of devices may have no port, and they keep their place in the f
 test "a file has no more devices than a message can name" {
   expect problem_with(hub_with(List.filled(255, unplugged))) == "none"
   expect problem_with(hub_with(List.filled(256, unplugged))).starts_with(`"devices": `)
+}
+
+// A hub of 255 ports, whose one device has these members and two configurations.
+fn device_with(members: Str) -> Text {
+  `{"ports": 255, "devices": [{`
+    + members
+    + `, "descriptor": "", "configurations": [{"descriptor": ""}, {"descriptor": ""}]}]}`
+}
+
+fn problem_with_members(members: Str) -> Text { problem_with(device_with(members)) }
+
+test "a device may begin configured with any of its configurations, and null is the same as none" {
+  expect parse(device_with(`"port": 1, "configured": 1`)).devices[0].configured == 1
+  expect parse(device_with(`"port": 1, "configured": 2`)).devices[0].configured == 2
+
+  port = each("1", "255", "null")
+  expect parse(device_with(`"configured": null, "port": ` + port))
+    == parse(device_with(`"port": ` + port))
+}
+
+test "a device can't begin configured with a configuration that it lacks" {
+  lacking = `"devices[0]": begins configured with a configuration that it lacks`
+  expect problem_with(hub_with([plain.replace("1", `1, "configured": 1`)])) == lacking
+  expect problem_with_members(`"port": 1, "configured": ` + each("0", "3", "-1", "257")) == lacking
+}
+
+test "`configured` is a whole number" {
+  expect problem_with_members(`"port": 1, "configured": ` + each("true", "1.5", `"1"`, "[1]"))
+    .starts_with(`"devices[0].configured": `)
+}
+
+test "a device that begins configured needs a port, whose number can be an address" {
+  expect problem_with_members(`"configured": 1` + each("", `, "port": null`))
+    == `"devices[0]": begins configured, but has no port`
+  expect problem_with_members(`"configured": 1, "port": 0`).contains("the hub lacks")
+  expect problem_with_members(`"configured": 1, "port": 127`) == "none"
+  expect problem_with_members(`"configured": 1, "port": ` + each("128", "255"))
+    == `"devices[0]": begins configured on a port above 127, whose number can't be its address`
 }

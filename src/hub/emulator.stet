@@ -102,12 +102,17 @@ pub fn Hub.new(layout: Layout) -> Hub {
     invariant every port: u8 { has_changed[port] == slots.has(port) }
 
     if device.port is some(port) {
-      slots[port] = Slot { device_number: u8(at + 1), stage: :attached }
+      slots[port] = Slot { device_number: u8(at + 1), stage: first_stage(device, port) }
       has_changed[port] = true
     }
   }
 
   Hub { port_count: layout.ports, devices: layout.devices, slots, has_changed }
+}
+
+fn first_stage(device: Device, port: u8) -> Stage {
+  number = device.configured else return :attached
+  :configured(port, device.configurations[number - 1].endpoints)
 }
 
 pub fn Hub.state(self, port: u8) -> PortState {

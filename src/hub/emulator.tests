@@ -162,6 +162,44 @@ test "get_changes lists each change once, and at first the ports that began with
   expect reply_to([Message.get_changes] + configured(1, 9) + [:get_changes]) == :data([])
 }
 
+// The device on port 1 begins in this configuration.
+fn ready_hub(configuration: Int) -> Hub {
+  var layout = descriptors.parse(devices)
+  layout.devices[0].configured = configuration
+  Hub(layout)
+}
+
+test "a device that begins configured has its port's number for an address, and the file's data" {
+  var hub = ready_hub(1)
+  expect hub.handle(:read(1, 1)) == :data([0xaa])
+  expect hub.handle(:write(1, 2, [7])) == :ack and hub.handle(:read(1, 2)) == :data([7])
+  expect hub.handle(:get_status(1)) == :status(:configured, 1)
+  expect hub.handle(:get_status(2)) == :status(:attached, 0)
+  expect hub.handle(:get_changes) == :data([1, 2])
+
+  hub = ready_hub(2)
+  expect hub.handle(:read(1, 1)) fails :no_such_endpoint
+}
+
+test "a device that begins configured keeps its address until it's reset" {
+  var hub = ready_hub(1)
+  for message in woken(2) { _ = hub.handle(message) }
+  expect hub.handle(:set_address(1, 9)) fails :already_addressed
+  expect hub.handle(:set_address(2, 1)) fails :address_in_use
+  expect hub.handle(:reset(1)) == :ack
+  expect hub.handle(:read(1, 1)) fails :not_configured
+  expect hub.handle(:set_address(2, 1)) == :ack
+}
+
+test "a device that began configured is only attached when it's plugged in again" {
+  port: u8 = each(1, 3)
+  var hub = ready_hub(1)
+  expect hub.remove(1) == Departure { port: 1, address: 1 }
+  expect hub.handle(:plug(port, 1)) == :ack
+  expect hub.handle(:get_status(port)) == :status(:attached, 0)
+  expect hub.handle(:read(port, 1)) fails :not_configured
+}
+
 // With so few values, generated steps often meet on one port or address.
 table TestPort | number: u8 {
   first        | 1
