@@ -3,11 +3,22 @@
 import wire/messages { Message }
 import wire/replies { PortState, Reply }
 
+// Whether each of the first two devices begins configured.
+pub type Readiness = [Bool; 2]
+
 // The model knows only this file, whose third device begins unplugged.
-pub fn model_file() -> Text {
+pub fn model_file(is_ready: Readiness) -> Text {
   configurations =
     `"configurations": [{"descriptor": "c0", "endpoints": [{"number": 1, "writable": true}]}]}`
-  devices = [`"port": 1, "descriptor": "01"`, `"port": 2, "descriptor": "02"`, `"descriptor": "03"`]
+  var devices: List<Text> = [
+    `"port": 1, "descriptor": "01"`,
+    `"port": 2, "descriptor": "02"`,
+    `"descriptor": "03"`,
+  ]
+  for at in 0..2 {
+    if is_ready[at] { devices[at].add(`, "configured": 1`) }
+  }
+
   listed = devices.map(device => "\{{device}, {configurations}").join(",")
   `{"ports": 3, "devices": [` + listed + "]}"
 }
@@ -36,9 +47,15 @@ pub type Model {
   wrong_numbers: List<Int> = [],
 }
 
-pub fn Model.new() -> Model {
+pub fn Model.new(is_ready: Readiness) -> Model {
   ports: [u8?] = [1, 2, none]
-  devices = List.filled_by(3, at => Device { number: u8(at + 1), port: ports[at] })
+  var devices = List.filled_by(3, at => Device { number: u8(at + 1), port: ports[at] })
+  for at in 0..2 {
+    if is_ready[at] {
+      devices[at] = Device { ..devices[at], state: :configured, address: u8(at + 1) }
+    }
+  }
+
   Model { devices, changed_ports: [1, 2] }
 }
 

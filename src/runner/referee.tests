@@ -1,4 +1,4 @@
-import ./model { Model, Outcome, model_file }
+import ./model { Model, Outcome, Readiness, model_file }
 
 fn new_referee() -> Referee {
   Referee(
@@ -221,7 +221,8 @@ test "replies, excuses and verdicts agree with a plain model" (
   steps: List<Step>,
   is_careful: Bool,
 ) {
-  var referee = Referee(descriptors.parse(model_file())), plain = Model()
+  is_ready: Readiness = [each(false, true), each(false, true)]
+  var referee = Referee(descriptors.parse(model_file(is_ready))), plain = Model(is_ready)
   for (code, message) in steps.flat_map(step => step.coded()) {
     if is_careful {
       if message is :expect_stall { continue }
@@ -239,5 +240,24 @@ test "replies, excuses and verdicts agree with a plain model" (
     var ended = copy referee
     ended.finish()
     expect ended.first_breach?.number == plain.verdict()
+  }
+}
+
+test "a device that begins configured answers as if the test had enumerated it" (
+  steps: List<Step>,
+  is_ready: Readiness,
+) {
+  var ready = Referee(descriptors.parse(model_file(is_ready)))
+  var enumerated = Referee(descriptors.parse(model_file([false, false])))
+  for port in [u8(1), 2] {
+    if not is_ready[port - 1] { continue }
+    for message in addressed(port, port) + [:configure(port, 1)] {
+      expect enumerated.answer(message).reply == :ack
+    }
+  }
+
+  // An answer also has the reason for a stall, its excuse and the devices that left.
+  for (_, message) in steps.flat_map(step => step.coded()) {
+    expect ready.answer(message) == enumerated.answer(message)
   }
 }
