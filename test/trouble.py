@@ -1,17 +1,15 @@
 #!/usr/bin/env python3
 """Tests unplugs and faults on the built program, $PROGRAM. It runs in an empty folder."""
 import json
-import os
-import subprocess
-import sys
 from pathlib import Path
+
+from exchanges import add_test, check_cases, expect_equal, run
 
 Path("hub.json").write_text("""{"ports": 2, "devices": [
   {"port": 1, "descriptor": "aa", "configurations": [
     {"descriptor": "01", "endpoints": [{"number": 1, "data": "15", "writable": true}]}]},
   {"descriptor": "bb", "configurations": []}]}""")
 
-# A step has a message's bytes and how it's shown, the same for its reply, and any further lines.
 ACK = "800000", "ack"
 ATTACHED = "8400020100", "status state=attached address=0"
 INJECTED = "810000", "stall: a fault was injected (excused)"
@@ -76,45 +74,8 @@ cases = {
     ],
 }
 
-SOURCE = """#!{python}
-import sys
-for message, reply in {exchanges}:
-    sys.stdout.buffer.write(bytes.fromhex(message))
-    sys.stdout.buffer.flush()
-    assert sys.stdin.buffer.read(len(reply) // 2).hex() == reply
-"""
-
-
-def name_in(line):
-    return line.split()[1].rstrip(":")
-
-
-def add_test(folder, name, exchanges):
-    test = Path(folder, name)
-    test.parent.mkdir(exist_ok=True)
-    test.write_text(SOURCE.format(python=sys.executable, exchanges=exchanges))
-    test.chmod(0o755)
-
-
-def run(folder, devices):
-    command = [os.environ["PROGRAM"], folder, "-d", devices, "-j", "4", "--timeout", "60s"]
-    return subprocess.run(command, stdout=subprocess.PIPE, text=True, timeout=120).stdout.splitlines()
-
-
-def expect_equal(actual, expected):
-    assert actual == expected, f"expected {expected}, but got {actual}"
-
-
 # They all run at once, and none sees another's trouble.
-for line, steps in cases.items():
-    add_test("cases", name_in(line), [(step[0], step[2]) for step in steps])
-expect_equal(run("cases", "hub.json"), [*cases, "1 passed, 3 failed"])
-
-for line, steps in cases.items():
-    expected = []
-    for number, (_, message, _, reply, *further) in enumerate(steps, 1):
-        expected += [f"{number} > {message}", f"{number} < {reply}", *further]
-    expect_equal(Path("transcripts", f"{name_in(line)}.log").read_text().splitlines(), expected + [line])
+check_cases(cases, "1 passed, 3 failed")
 
 # The largest hub has every fault set on every port, and then all its devices leave together.
 ports = range(1, 256)
