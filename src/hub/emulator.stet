@@ -69,7 +69,18 @@ pub type Hub {
   }
 
 pub fn Hub.new(layout: Layout) -> Hub {
-  claim every port: u8 { result.state(port) is :empty | :attached }
+  // A device is attached, unless the file has it begin configured.
+  claim every port: u8 {
+    match result.device(port)?.configured {
+      none => result.state(port) is :empty | :attached
+      some(chosen) => result.state(port) is :configured
+        and result.address(port) == port
+        and result.configuration(port, u8(chosen)) is some(configuration)
+        and every number: u8 {
+          result.endpoint(port, number) == numbered(configuration.endpoints, number)
+        }
+    }
+  }
 
   // It has the layout's ports and devices, and no others.
   claim result.port_count == layout.ports and result.devices == layout.devices
@@ -85,12 +96,14 @@ pub fn Hub.new(layout: Layout) -> Hub {
     result.has_changed[port] == (result.state(port) is not :empty)
   }
 
+  claim never panics
+
   var slots = Map<u8, Slot>(), has_changed = [false; 256]
   for at, device in layout.devices {
     invariant every port, slot in slots {
-      slot.stage is :attached
-        and 1 <= slot.device_number <= at
+      1 <= slot.device_number <= at
         and layout.devices[slot.device_number - 1].port == port
+        and slot.stage == first_stage(layout.devices[slot.device_number - 1], port)
     }
 
     invariant every done in 0..at {
@@ -113,6 +126,26 @@ pub fn Hub.new(layout: Layout) -> Hub {
 fn first_stage(device: Device, port: u8) -> Stage {
   number = device.configured else return :attached
   :configured(port, device.configurations[number - 1].endpoints)
+}
+
+// A test may enumerate a device that begins configured, and that leaves the hub just as it began.
+// So no later message can tell the two apart. Nothing calls this, since it's only here to be
+// proved.
+pub fn begins_as_if_enumerated(layout: Layout, port: u8, configuration: u8) -> ProofOnly<Bool>
+    fails Refusal {
+  proved require any device in layout.devices {
+    device.port == port and device.configured == configuration
+  }
+
+  claim succeeds and result
+
+  var hub = Hub(layout)
+  spec began = hub
+  _ = hub.handle(:reset(port))
+  _ = hub.handle(:end_reset(port))
+  _ = hub.handle(:set_address(port, port))
+  _ = hub.handle(:configure(port, configuration))
+  proof_only(identical(hub, began))
 }
 
 pub fn Hub.state(self, port: u8) -> PortState {

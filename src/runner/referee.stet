@@ -3,7 +3,7 @@ pub module
 
 import codec
 import hub/descriptors { Layout }
-import hub/emulator { Departure, Refusal }
+import hub/emulator { Departure, Hub, Refusal }
 import hub/rig { Request, Rig }
 import wire/messages { DecodeError, Message }
 import wire/replies { Reply }
@@ -66,6 +66,19 @@ spec fn was_reset(heard: [Message], replies: [Reply], port: u8, count: Int) -> B
   }
 }
 
+spec fn was_plugged(heard: [Message], replies: [Reply], port: u8) -> Bool {
+  any at, message in heard {
+    message is :plug(named, _) and named == port and replies.get(at) != :stall
+  }
+}
+
+// Whether the port's device is one that begins configured, and is still configured at that address.
+spec fn is_configured_by_file(hub: Hub, port: u8) -> Bool {
+  hub.device(port)?.configured is not none
+    and hub.state(port) is :configured
+    and hub.address(port) == port
+}
+
 // Whether the breach tells the truth about its message, and no earlier one broke a rule.
 spec fn is_first_breach(
   breach: Breach,
@@ -120,7 +133,9 @@ pub type Referee {
 
   // No address was ever accepted for a port that the test hadn't reset since its device came.
   claim every port: u8 {
-    @rig.hub.state(port) is :empty | :attached or was_reset(@heard, @replies, port, @heard.size)
+    @rig.hub.state(port) is :empty | :attached
+      or was_reset(@heard, @replies, port, @heard.size)
+      or (is_configured_by_file(@rig.hub, port) and not was_plugged(@heard, @replies, port))
   }
   claim every at, message in @heard {
     if message is :set_address(port, _) and @replies.get(at) != :stall {
