@@ -125,6 +125,19 @@ A hub has 1 to 255 ports, and up to 255 devices, which are numbered in the file'
 reading them. Each byte is two hex digits, and there may be spaces between bytes. An endpoint is empty
 and read-only unless the file says otherwise.
 
+A device with `"configured": N` begins every test as if it had just been enumerated. It's configured
+with its configuration N, and its address is the number of its port. So with this file, a test's first
+message may be a read from address 3:
+
+    {"ports": 4, "devices": [
+      {"port": 3, "configured": 1, "descriptor": "aa", "configurations": [
+        {"descriptor": "01", "endpoints": [{"number": 1, "data": "11"}]}]}]}
+
+This adds nothing to a transcript or to the count of messages, and from then on it's like any other
+device. The first `get_changes` lists its port, a reset takes its address away, and if it leaves and is
+plugged in again, it's attached. `"configured": null` is the same as none. The file is refused if the
+device has no configuration N, has no `port`, or is on a port above 127, which can't be an address.
+
 ## What's proved
 **The hub**
 - A hub accepts an address exactly when the port is in the default state, and the address is from 1
@@ -141,6 +154,9 @@ and read-only unless the file says otherwise.
 - A fault stalls just the messages with its code, for its device, that would otherwise be accepted,
   until its count is used up, it's replaced or the device leaves.
 - A device leaves exactly when its delay is over, and its address, faults and written data go with it.
+- A device that begins configured has its port's number for an address, and that configuration's
+  endpoints as they were given. Enumerating it with that address and configuration is accepted, and
+  leaves the hub exactly as it began. Any other device on a port begins attached.
 
 **The bytes**
 - The decoder returns the very message that was sent, and an error for a truncated or overlong one.
@@ -169,7 +185,7 @@ and read-only unless the file says otherwise.
 **Where the proofs stop.** They say what a call has done if it returns. Only the decoder and the hub
 are proved not to panic, and nothing proves that a run ends. These are only tested:
 - Finding the tests, which includes telling them from data and seeing which have no execute bit.
-- Reading the file of descriptors, and giving each test a new hub from it.
+- Reading the file of descriptors, refusing one with a mistake, and giving each test a new hub from it.
 - Starting, timing and killing the processes, noticing how each ends, and handling signals.
 - That no test fails because the others have used up the open files.
 - Passing each test's output to its own hub, offering it waiting replies again, and the pipes.
