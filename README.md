@@ -141,8 +141,8 @@ device has no configuration N, has no `port`, or is on a port above 127, which c
 ## What's proved
 **The hub**
 - A hub accepts an address exactly when the port is in the default state, and the address is from 1
-  to 127 and unused, unless a fault stalls it. A port only gets to that state by its own accepted
-  reset, since its device was plugged in.
+  to 127 and unused, unless a fault stalls it. To get to that state, the port has to have accepted a reset
+  since its device was plugged in.
 - No two devices on a hub share an address, and no device is on two ports. Only a device that's on a
   port answers.
 - A stalled message changes no device's state, address or data, even if a fault stalled it. It can
@@ -163,32 +163,35 @@ device has no configuration N, has no `port`, or is on a port above 127, which c
 - Wherever a test's bytes are cut into chunks, its hub gets the whole messages in them, each once and
   in order, up to the first malformed one. It never gets part of a message, and a message isn't
   called malformed while the rest of it could still come.
-- The bytes that are queued for a test are its hub's replies, in the form given above. Those that
-  there's no room for are kept, and no more messages are answered while they wait.
+- The bytes that are queued for a test are its hub's replies, in the form given above. While replies
+  wait for room, no more messages are answered. That they're sent later is only tested.
 
 **The verdict**
-- A test is found to break the rules exactly when a message is stalled with no excuse and no
-  `expect_stall` before it, is accepted with one, or is malformed, when its last message is
-  `expect_stall`, or when an unplug or a fault never took effect. So one whose bytes end in a
-  truncated message has always broken them.
+- A test is found to break the rules in these cases, and no others:
+  - A message is stalled, with no excuse and no `expect_stall` just before it.
+  - An `expect_stall` is its last message, or the next one is accepted.
+  - A message is malformed, or its bytes end partway through one.
+  - An unplug or a fault never took effect. For a fault, only half of this is proved: one that made no
+    stall always fails its test. It's only tested that one which made a stall doesn't.
 - A stall is excused exactly when a fault made it, or it's for the port or the address of a device
   that left, and nothing since has ended that excuse.
-- The finding that's kept is about the first such message, and it's the one in the test's result.
-  Trouble that never came is named only if there's no other finding, and then it's the earliest.
-- A result is a pass only if it has exit code 0, no broken rule and no failure of its transcript. So
-  a timeout or a crash is a failure.
+- A test's result names the first message that broke a rule. Trouble that never came is named only
+  if no other rule was broken, and then it's the earliest.
+- A result is a pass only if it records exit code 0, no broken rule and no failure of its transcript.
+  So one that records a timeout or a crash is a failure. That it records how the test really ended is
+  only tested.
 - If the run comes to an end, each test that was found has had exactly one result handed on for
   printing, under its own name and in order. It's the result that was kept when the test ended. None
   is started twice.
 - A test that was found to have no execute bit is never started, and never passes.
 
-**Where the proofs stop.** They say what a call has done if it returns. Only the decoder and the hub
-are proved not to panic, and nothing proves that a run ends. These are only tested:
+**Where the proofs stop.** Only the decoder and the hub are proved not to panic. Nothing proves that a
+run ends, or that a hub answers soon enough for its test's time limit. These are only tested too:
 - Finding the tests, which includes telling them from data and seeing which have no execute bit.
 - Reading the file of descriptors, refusing one with a mistake, and giving each test a new hub from it.
-- Starting, timing and killing the processes, noticing how each ends, and handling signals.
+- Starting, timing and killing the processes, and handling signals.
 - That no test fails because the others have used up the open files.
-- Passing each test's output to its own hub, offering it waiting replies again, and the pipes.
+- Passing each test's output to its own hub, and the pipes.
 - That a payload's limit is 1,024 bytes. The proofs take that number from the code.
 - Transcripts, with their lines for excuses and unplugs, that NAME.stderr has all that its test
   logged, and the reason that's given for a stall.
