@@ -1,5 +1,100 @@
 # Reviews
 
+## 2027-01-07, second review, of 5e00201
+This looked where the review below didn't, and found three bugs. That review's bug is still open too.
+Times are from a machine with 4 CPUs and an ext4 disk.
+
+### Bug 1: the last run's transcripts change this run's verdicts, and a late test passes
+One test logs in a loop until it times out, which leaves an 11 GB NAME.stderr. Its author mends it,
+and runs the folder again:
+
+    mkdir t; echo '{"ports": 1, "devices": []}' > hub.json
+    add() { printf '#!/bin/sh\n%s\n' "$2" > "t/$1"; chmod +x "t/$1"; }
+    add a_late 'sleep 11'
+    for name in b c d; do add $name 'sleep 9'; done
+    add e_loops 'exec yes retrying >&2'
+    hubbench t -d hub.json -j 4
+    add e_loops 'exit 0'
+    hubbench t -d hub.json -j 4
+
+**The right answer** to the second run is `FAIL a_late: it timed out` and exit code 1, since that test
+takes 11 s and has 10. SPEC.md and rule 5 make a timeout a failure. NOTES.md lets a late test pass
+only if the bench was suspended, and it wasn't.
+
+**The program** printed `PASS a_late (0 messages)` and `5 passed, 0 failed`, and exited with 0, in 3
+tries of 3. The first run fails `a_late`, and so does a third, with nothing changed.
+
+It fails good tests too. In a new folder, with the same hub.json and `add`:
+
+    add a_late 'sleep 1.5'
+    add b_good 'sleep 0.1; printf "\1\0\0"; head -c 4 > /dev/null'
+    add c_loops 'exec yes retrying >&2'
+    hubbench t -d hub.json -j 4
+    add c_loops 'exit 0'
+    hubbench t -d hub.json -j 4 --timeout 1s
+
+The second run printed `PASS a_late` and `FAIL b_good: it timed out`, in 3 tries of 3. Both are wrong,
+and both are right if it's run once more.
+
+### Bug 2: a good test times out because its neighbors log heavily
+It looks like the bug below, but needs only four tests, which all start at once. Take `long` and
+hub.json from that recipe, leave out the short tests, and use `add` from above:
+
+    for n in 1 2 3; do add noisy$n 'exec yes retrying >&2'; done
+    hubbench t -d hub.json -j 4 --timeout 3s
+
+**The right answer** is `PASS long (20,000 messages)`, with only the other three timed out. `long`
+breaks no rule, and takes 0.6 s alone.
+
+**The program** printed `FAIL long: it timed out`, in 3 runs of 3, having answered 8,307 to 9,783 of
+its messages. It passes with `-j 1`. The machine isn't just busy: `long` still takes 0.6 s while a
+second bench runs the three noisy tests. With the default limit of 10 s, a test of 40,000 messages
+fails in the same way, and takes 1 s alone.
+
+### Bug 3 (small): a test whose output ends in a truncated message is left to time out
+
+    add cut 'printf "\5\0\2\1"; exec >&-; cat > /dev/null'
+    hubbench t -d hub.json
+
+**The right answer** is `FAIL cut: message 1 (starting 050002) is truncated`, at once. The test has
+closed its output, so the rest can't come, and README.md says that the hub closes a test's input after
+a truncated message. It does so for `\5\0\1\1`, whose header gives too small a size.
+
+**The program** left the input open for all 10 s, and added `; it timed out` to that line.
+
+### For the owner to decide
+Each of these was seen. An owner could have wanted them, but they could hurt.
+- **A failing test passes if it's run through `setsid`.** A script with
+  `exec setsid sh -c 'sleep 0.1; exit 3'` exits with 3 when another script runs it, but gets
+  `PASS a (0 messages)`. The bench makes each test lead a process group, so `setsid` forks and returns
+  0. For the same reason, a C test's `setsid()` fails. Neither README.md nor NOTES.md mentions the group.
+- **A driver that never recovers from an unplug can pass.** After `unplug` and `plug`, a `set_address`
+  with no reset, a `configure` and a read of the old address are all stalled and excused. The excuse
+  lasts as long as the driver never asks for a status or the changes, and never resets the port.
+- **Stopping a run erases the transcripts of tests that it never reached.** After Ctrl-C, or under
+  `| head -1`, the last run's record of a failure is replaced by "it wasn't run".
+- **A test that sends a batch before it reads is blamed for a truncated message.** 200 pairs of a
+  1,024-byte write and a read get `message 381 (starting 110402) is truncated; it timed out`, and 150
+  pairs pass. Nothing says that unread replies blocked it, or how many are too many.
+- **Transcripts can vanish from a run that passes.** If one test removes the folder `transcripts`, the
+  tests that were running pass with no transcript and no warning.
+- **Tests can go unrun in a run that passes.** One in a subfolder gets no warning. A big-endian ELF
+  program with no execute bit is skipped with the warning, though rule 8 covers any ELF program.
+
+### Tried, and found right
+- 12,000 generated C tests, twice each, at `-j` 16 to 300, with short limits and with SIGTERM at random
+  times. They resized or closed their pipes, left replies unread, left children, and ended badly. Each
+  got one result, and no message or logged byte was lost.
+- What a test inherits: odd variables, limits, umask, CPUs, open files, and ignored or blocked signals.
+- Tests with orphans, threads that outlive `main`, job control, 2,000 children, a sanitizer or valgrind.
+- A real terminal, and tests that use it. SIGKILL, SIGQUIT and other signals, then a new run at once.
+- 901 odd file names, with every byte that's allowed. Folders named through links, `..` and `/./`, odd
+  values for each option, and a file of descriptors from a pipe that takes 70 s.
+- Links and named pipes among the transcripts, a limit on file size, output that doesn't block, and
+  5,000 skipped files. 40,000 tests take 47 s, and 5,000 take 6 s.
+
+Not tried: anything that needs a user other than root, a container or a network file system.
+
 ## 2027-01-07, of 43ece04
 One bug was found. Times are from a machine with 4 CPUs.
 
