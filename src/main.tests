@@ -702,3 +702,36 @@ test "whatever fails, each test gets one result, and a pass has its whole transc
     }
   })
 }
+
+const count_ports: [u8] = [0x01, 0, 0]
+
+// A reply that `count_ports` gets ends with these bytes.
+const await_ports: ScriptStep = :read_until("\u{0}\u{1}\u{1}")
+
+// Calls on the file wait until the time is over, as they do while a huge one is being emptied.
+fn stall(path: Str, time: Duration) {
+  expect main_host().edit_disk(disk => disk.stall(path))
+  wait(time)
+  _ = main_host().edit_disk(disk => disk.stall(none))
+}
+
+test "a transcript that takes long to empty changes no verdict" {
+  with_bench(() => {
+    add_test("a_late", [:sleep(400ms)])
+    add_test("b_good", [:sleep(50ms), send(count_ports), await_ports])
+    add_test("c", [])
+    write_file("transcripts/c.stderr", "y\n".repeat(100))
+
+    process = start_command("tests -d hub.json -j 4 --timeout 300ms")
+    stall("transcripts/c.stderr", 2s)
+    expect process.wait_for_exit(1m) == 1
+    expect process.stdout().lines() == [
+      "FAIL a_late: it timed out",
+      "PASS b_good (1 message)",
+      "PASS c (0 messages)",
+      "2 passed, 1 failed",
+    ]
+
+    expect read_file("transcripts/c.stderr") == ""
+  })
+}
