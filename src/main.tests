@@ -3,7 +3,7 @@ import exec { Exec, Script, ScriptStep }
 import file_details
 import unix { Process, SignalKind }
 import server/scenarios {
-  CommandResult, main_host, read_file, run_command, start_command, wait, write_file,
+  CommandResult, HostProcess, main_host, read_file, run_command, start_command, wait, write_file,
 }
 
 const devices = `{"ports": 1, "devices": [{"port": 1, "descriptor": "d1", "configurations": []}]}`
@@ -733,5 +733,108 @@ test "a transcript that takes long to empty changes no verdict" {
     ]
 
     expect read_file("transcripts/c.stderr") == ""
+  })
+}
+
+// A test that sends a message halfway through its time, and waits for the reply if it's to `talk`.
+// With a limit of 1 s, it's well in time or well past it.
+type Tenths = Int where 0 <= it <= 30
+type Timed { tenths: Tenths, talks: Bool } where not (9 <= tenths <= 10)
+type TimedTests = List<Timed> where 1 <= it.size <= 5
+
+fn Timed.add(self, name: Str) {
+  half = 50ms * @tenths
+  reply: List<ScriptStep> = if @talks { [await_ports] } else { [] }
+  add_test(name, [:sleep(half), send(count_ports), :stderr("halfway\n")] + reply + [:sleep(half)])
+}
+
+fn Timed.is_late(self) -> Bool { @tenths > 10 }
+
+fn Timed.line_alone(self, name: Str) -> Text {
+  if @is_late() { "FAIL {name}: it timed out" } else { "PASS {name} (1 message)" }
+}
+
+type FewJobs = Int where 1 <= it <= 5
+
+// One of the tests' transcripts, and for how long calls on it wait.
+type Holdup { test: u8, is_log: Bool, tenths: Tenths }
+
+fn Holdup.path(self, tests: TimedTests) -> Text {
+  "transcripts/t{Int(@test) % tests.size}.{if @is_log { "log" } else { "stderr" }}"
+}
+
+fn start_timed(tests: TimedTests, jobs: Int) -> HostProcess {
+  for at, timed in tests {
+    timed.add("t{at}")
+    for extension in ["log", "stderr"] { write_file("transcripts/t{at}.{extension}", "stale\n") }
+  }
+
+  start_command("tests -d hub.json --timeout 1s -j {jobs}")
+}
+
+test "each test gets its own result, however slow the last run's transcripts are to replace" (
+  tests: TimedTests,
+  jobs: FewJobs,
+  holdup: Holdup,
+) {
+  with_bench(() => {
+    process = start_timed(tests, jobs)
+    stall(holdup.path(tests), 100ms * holdup.tenths)
+    _ = process.wait_for_exit(1m)
+    for at, timed in tests {
+      expect process.stdout().lines()[at] == timed.line_alone("t{at}")
+    }
+  })
+}
+
+test "a late test never passes, whenever the bench is held up and for however long" (
+  tests: TimedTests,
+  jobs: FewJobs,
+  holdup: Holdup,
+  tenths_before: Tenths,
+) {
+  with_bench(() => {
+    process = start_timed(tests, jobs)
+    wait(10ms + 20ms * tenths_before)
+    stall(holdup.path(tests), 100ms * holdup.tenths)
+    _ = process.wait_for_exit(1m)
+    for at, timed in tests {
+      if timed.is_late() {
+        expect process.stdout().lines()[at] == "FAIL t{at}: it timed out"
+      }
+    }
+  })
+}
+
+test "a test that exits while the bench is suspended is judged by its exit code" {
+  with_bench(() => {
+    add_test("a_in_time", [:sleep(700ms)])
+    add_test("b_late", [:sleep(2s)], code: 3)
+    add_test("c_unanswered", [:sleep(700ms), send(count_ports), await_ports, :sleep(100ms)])
+    process = start_command("tests -d hub.json --timeout 1s -j 3")
+    wait(500ms)
+    process.signal(:stop)
+    wait(5s)
+    process.signal(:cont)
+    expect process.wait_for_exit(1m) == 1
+    expect process.stdout().lines() == [
+      "PASS a_in_time (0 messages)",
+      "FAIL b_late: it exited with code 3",
+      "FAIL c_unanswered: it timed out",
+      "1 passed, 2 failed",
+    ]
+  })
+}
+
+test "a suspension that's over before the time limit excuses no late test" {
+  with_bench(() => {
+    process = start_timed([Timed { tenths: 12, talks: false }], 1)
+    wait(100ms)
+    process.signal(:stop)
+    wait(100ms)
+    process.signal(:cont)
+    stall("transcripts/t0.stderr", 3s)
+    expect process.wait_for_exit(1m) == 1
+    expect process.stdout() == "FAIL t0: it timed out\n0 passed, 1 failed\n"
   })
 }
