@@ -25,6 +25,7 @@
 14. A test never passes if an unplug or a fault that it set up never took effect.
 15. A device that begins configured answers just as it would if the test had enumerated it.
 16. Every test begins from the file of descriptors, whatever another test did to its devices.
+17. A test that runs past its time limit never passes, unless the bench was suspended.
 
 ## Other rules
 - Results are printed in the order of the tests' names, each as soon as those before it are known.
@@ -58,15 +59,19 @@
   unless the test kills its own parent, which is the process that keeps track of them.
 - All that a test wrote is judged, even if it was killed first.
 - A message that the bench cut off by killing its test is reported as truncated, beside the timeout.
+- A test has timed out unless the bench saw it end in time. So if the bench is held up until after the
+  limit, as by a disk that won't take that test's transcript, the test times out even if it was in time.
 - The time limit counts while the bench is suspended, as by Ctrl-Z, and the tests run on. One that
   needs a reply times out, but one that exits meanwhile is judged by its exit code, even if it was late.
+  The bench knows of a suspension by the SIGCONT that ends it.
 - A test's input stays open until it exits, unless it has sent a malformed message.
 - A test that leaves too many replies unread is blocked until it reads them.
 - Fewer tests than `--jobs` run at once if the system's limit on open files wouldn't allow more.
 - After SIGINT, SIGTERM or SIGHUP, the tests that were running or waiting are reported as failed, and
   the bench ends by that signal. Under `nohup`, it ignores SIGHUP.
 - A test's two files replace the last ones of their names, even if a signal kept it from running.
-  Only the time limit bounds their size. A test fails if either can't be written.
+  The old ones are all emptied before the first test starts, however long that takes. Only the time
+  limit bounds their size. A test fails if either can't be written.
 - A test whose name has 249 bytes or more fails without running, since there's no room for ".stderr".
 - After a malformed message, the transcript shows up to 1,029 bytes from its start, and no more.
 - The transcripts can't go in the folder of tests, or in one that another run is using.

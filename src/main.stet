@@ -13,6 +13,7 @@ import hub/descriptors
 import runner/bench { Plan }
 import runner/results { TestResult }
 import runner/suite
+import runner/time_limit
 
 // Runs a folder of host-stack tests, each against its own emulated hub.
 data Options {
@@ -123,8 +124,9 @@ fn run_or_explain(options: Options) -> u8 {
 
 fn main() -> u8 {
   options = cli.read<Options>("hubbench") catch e { return cli.report(e) }
-  (exit_code, received) =
-    sockets.until_signal([:int, :term, :hup], 15s, () => run_or_explain(options))
+  (exit_code, received) = time_limit.noting_suspensions(
+    () => sockets.until_signal([:int, :term, :hup], 15s, () => run_or_explain(options))
+  )
   if received is some(signal) { Signals.exit_with_signal(signal) }
   exit_code
 }

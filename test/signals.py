@@ -89,3 +89,23 @@ assert lines == (
     + [f"FAIL {name}: it wasn't run\n" for name in names[reached:]]
     + [f"0 passed, {len(names)} failed\n"]
 )
+
+# A test that exits while the bench is suspended is judged by its exit code, though it's seen late.
+os.mkdir("suspended")
+for name, code in {"a": 0, "b": 3}.items():
+    source = f"touch {name}.began; until test -e stopped; do sleep 0.02; done; exit {code}"
+    Path("suspended", name).write_text(f"#!/bin/sh\n{source}\n")
+    Path("suspended", name).chmod(0o755)
+
+command = [os.environ["PROGRAM"], "suspended", "-d", "hub.json", "-j", "2", "--timeout", "4s"]
+with subprocess.Popen(command, stdout=subprocess.PIPE, text=True) as bench:
+    while not (Path("a.began").exists() and Path("b.began").exists()) and bench.poll() is None:
+        time.sleep(0.02)
+
+    bench.send_signal(signal.SIGSTOP)
+    Path("stopped").touch()
+    time.sleep(4.5)
+    bench.send_signal(signal.SIGCONT)
+    lines = bench.stdout.read().splitlines()
+
+assert lines == ["PASS a (0 messages)", "FAIL b: it exited with code 3", "1 passed, 1 failed"], lines

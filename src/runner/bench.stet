@@ -13,6 +13,7 @@ import ./results { Ending, TestResult }
 import ./scoreboard { Scoreboard }
 import ./session { Session }
 import ./suite { Suite, Test }
+import ./time_limit { TimeLimit }
 import ./transcript { Transcript }
 
 pub data Plan { suite: Suite, layout: Layout, transcripts: Path, jobs: Size, timeout: Duration }
@@ -30,6 +31,7 @@ const spare_files = 32
 type RunningTest {
   session: Session,
   transcript: Transcript,
+  limit: TimeLimit,
   // Replies that there's no room for until the test reads its earlier ones.
   unsent: List<u8> = [],
   // It's set once the process has ended, but the messages that it left still have to take turns.
@@ -74,6 +76,7 @@ pub fn run(take plan: Plan, report: fn(TestResult)) {
     }
   }
 
+  discard_last_run(plan)
   board = Scoreboard(plan.suite.tests.size, jobs_that_fit(plan.jobs))
   var bench = Bench { plan, board, processes: Children<Size>.new(max_queued_reply_bytes) }
   while not bench.board.is_complete() and not tasks.is_canceled() {
@@ -85,6 +88,14 @@ pub fn run(take plan: Plan, report: fn(TestResult)) {
   }
 
   tasks.uncanceled(forever, () => bench.wind_down(report))
+}
+
+// This comes before any test's clock starts, so that no test pays for what the last run left.
+fn discard_last_run(plan: Plan) {
+  for test in plan.suite.tests {
+    if not tasks.yield_now() { return }
+    Transcript.discard(plan.transcripts, test.name)
+  }
 }
 
 // After a cancel, the same rounds collect the stopped tests, and pass over those that are left.
@@ -179,11 +190,14 @@ fn Bench.start(edit self, key: Size) {
     group: :tree(0s),
   }
 
-  if not @processes.add(key, exec.start(@plan.suite.command(name), options), @plan.timeout) {
+  session = Session(@plan.layout)
+  limit = TimeLimit(@plan.timeout)
+  started = exec.start(@plan.suite.command(name), options)
+  if not @processes.add(key, started, limit.time_left()) {
     panic("the scoreboard starts each test once")
   }
 
-  @running[key] = RunningTest { session: Session(@plan.layout), transcript }
+  @running[key] = RunningTest { session, transcript, limit }
 }
 
 fn Bench.handle_events(edit self) {
@@ -193,7 +207,7 @@ fn Bench.handle_events(edit self) {
       :error(key, chunk) => @running[key].transcript.record_errors(chunk)
       :writable(key) => @running[key].send(key, edit @processes)
       :exited(key, outcome) => {
-        @running[key].status = outcome.status
+        @running[key].status = @running[key].limit.judge(outcome.status)
         @running[key].unsent.clear()
       }
     }

@@ -26,9 +26,26 @@ fn Output.add(edit self, bytes: [u8]) {
 
 pub type Transcript { log: Output, errors: Output }
 
-// This empties the last run's files.
+fn paths_of(folder: Path, name: Str) -> (Path, Path) {
+  ("{folder}/{name}.log", "{folder}/{name}.stderr")
+}
+
+// Both files begin empty.
 pub fn Transcript.new(folder: Path, name: Str) -> Transcript {
-  Transcript { log: Output("{folder}/{name}.log"), errors: Output("{folder}/{name}.stderr") }
+  (log, errors) = paths_of(folder, name)
+  Transcript { log: Output(log), errors: Output(errors) }
+}
+
+// Empties the last run's files, which takes seconds if they're huge. One that can't be emptied is
+// left for `Transcript.new` to report.
+pub fn Transcript.discard(folder: Path, name: Str) {
+  (log, errors) = paths_of(folder, name)
+  empty_if_filled(log) catch _ {}
+  empty_if_filled(errors) catch _ {}
+}
+
+fn empty_if_filled(path: Path) {
+  if io.stat(path) is some(found) and found.size > 0 { _ = open_empty(path) }
 }
 
 pub fn Transcript.record(edit self, lines: Str) { @log.add(lines) }
