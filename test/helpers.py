@@ -1,6 +1,8 @@
 #!/usr/bin/env python3
 """Tests the built program, $PROGRAM, on tests that leave helpers. It runs in an empty folder."""
+import os
 import time
+from itertools import product
 from pathlib import Path
 
 from shell_tests import errors_of, expect_lines, start
@@ -29,3 +31,47 @@ began = time.monotonic()
 expect_lines(start({"a": "sleep 60 & echo $! > helper.pid; exit 0"}), ["PASS a (0 messages)"])
 assert 0.5 <= time.monotonic() - began < 5 and is_gone("helper.pid")
 expect_lines(start({"a": "sleep 60 & exit 0"}, "--timeout", "200ms"), ["FAIL a: it timed out"])
+
+# However a helper was started and however its test ended, what it does afterward is the test's, and
+# its exit code isn't. Each of these waits for the test's end of a pipe to close.
+launchers = {
+    "child": 'sh -c "$helper" &',
+    "orphan": '(sh -c "$helper" &)',
+    "session": 'setsid sh -c "$helper" &',
+    "relayed": 'sh -c "$helper" | cat | cat &',
+}
+endings = {
+    "passes": ("exit 0", []),
+    "fails": ("exit 4", ["it exited with code 4"]),
+    "crashes": ("kill -KILL $$", ["it crashed with SIGKILL"]),
+}
+deeds = {
+    "asks": (r'printf "\1\0\0"; head -c 4 <&4 | wc -c >&2', [], "4\n"),
+    "breaks": (r'printf "\3\0\1\11"; echo oops >&2', [STALLED], "oops\n"),
+    "stays": (r'printf "\1\0\0"; echo still here >&2; sleep 60', [], "still here\n"),
+}
+tests, lines, errors = {}, {}, {}
+for (how, launcher), (end, ending), (what, deed) in product(
+    launchers.items(), endings.items(), deeds.items()
+):
+    name = f"{how}_{end}_{what}"
+    tests[name] = f"""mkfifo {name}; exec 4<&0
+        helper='read _ < {name}; {deed[0]}; exit 3'
+        {launcher}
+        exec 3> {name}; {ending[0]}"""
+    problems = "; ".join(deed[1] + ending[1])
+    lines[name] = f"FAIL {name}: {problems}" if problems else f"PASS {name} (1 message)"
+    errors[name] = deed[2]
+
+expect_lines(start(tests, "-j", "2"), [lines[name] for name in sorted(tests)])
+for name in tests:
+    assert errors_of(name) == errors[name], f"{name} logged {errors_of(name)!r}"
+
+# A signal to the bench doesn't wait for a helper, even one that has left its test's group.
+helper = "echo $$ > new; mv new last.pid; read _ < signaled; sleep 0.4; touch outlived"
+os.mkfifo("signaled")
+bench = start({"a": f"setsid sh -c '{helper}' & sleep 60"})
+with open("signaled", "w"):
+    bench.terminate()
+assert bench.communicate(timeout=60)[0] == "FAIL a: it was interrupted\n0 passed, 1 failed\n"
+assert is_gone("last.pid") and not Path("outlived").exists()
