@@ -26,6 +26,7 @@
 15. A device that begins configured answers just as it would if the test had enumerated it.
 16. Every test begins from the file of descriptors, whatever another test did to its devices.
 17. A test that runs past its time limit never passes, unless the bench was suspended.
+18. All that a test and its helpers wrote before they ended is judged and recorded.
 
 ## Other rules
 - Results are printed in the order of the tests' names, each as soon as those before it are known.
@@ -55,8 +56,10 @@
   that too.
 - A test gets no arguments, and runs in the bench's working folder, with its environment, apart from
   variables whose names begin with STET_.
-- At its time limit a test is killed with no warning. Whatever a test started ends with it,
-  unless the test kills its own parent, which is the process that keeps track of them.
+- A test and its helpers get no warning before they're killed. Helpers can outlive a test only if it
+  kills its own parent, which is the process that keeps track of them.
+- Helpers get their half second after a crash too. A test whose time runs out during that wait has
+  just timed out, whatever its exit code was.
 - All that a test wrote is judged, even if it was killed first.
 - A message that the bench cut off by killing its test is reported as truncated, beside the timeout.
 - A test has timed out unless the bench saw it end in time. So if the bench is held up until after the
@@ -64,7 +67,7 @@
 - The time limit counts while the bench is suspended, as by Ctrl-Z, and the tests run on. One that
   needs a reply times out, but one that exits meanwhile is judged by its exit code, even if it was late.
   The bench knows of a suspension by the SIGCONT that ends it.
-- A test's input stays open until it exits, unless it has sent a malformed message.
+- A test's input stays open until it and its helpers have ended, unless it has sent a malformed message.
 - A test that leaves too many replies unread is blocked until it reads them.
 - Fewer tests than `--jobs` run at once if the system's limit on open files wouldn't allow more.
 - After SIGINT, SIGTERM or SIGHUP, the tests that were running or waiting are reported as failed, and

@@ -25,6 +25,12 @@ Each executable file directly in the folder is a test. It passes if it exits wit
 of its messages broke a rule. The bench exits with 0 if all passed, 1 if any failed, and 2 if it
 couldn't begin or couldn't print. Tests run with your rights, and aren't sandboxed.
 
+When a test exits, whatever it started gets up to half a second to end, and what those helpers write
+meanwhile counts as the test's. Anything left is then killed, which doesn't fail the test. The time
+limit covers this wait, and a timeout or a signal to the bench kills everything at once. A test that
+leaves nothing running doesn't wait. A helper's exit code doesn't count, so `setsid` hides a failure
+unless it has `--wait`.
+
 So that a forgotten `chmod` can't hide a test, a regular file with no execute bit is a test too if:
 - it begins with `#!`, or
 - it's an ELF program: it begins with the bytes 7f 45 4c 46, and those at offsets 16 and 17 are 02 00

@@ -34,7 +34,7 @@ add_test ends/goes_on 'printf "\004\000\001\001"; test "$(od -An -N3 -tx1)" = " 
 add_test ends/hangs 'trap "" TERM; setsid sleep 60 & echo $! > escaped.pid; wait'
 add_test ends/leaves_child 'sleep 60 & echo $! > leftover.pid'
 add_test ends/leaves_writer \
-  'mkfifo alive; setsid sh -c "cat alive; sleep 0.5; echo > outlived" & exec 3> alive'
+  'mkfifo alive; setsid sh -c "cat alive; sleep 1.5; echo > outlived" & exec 3> alive'
 add_test ends/prints 'echo hello; cat > /dev/null'
 add_test ends/reads_stall \
   'printf "\040\000\000\020\000\002\005\001"; test "$(od -An -N6 -tx1)" = " 80 00 00 81 00 00"'

@@ -24,6 +24,10 @@ const messages_per_turn = 16
 
 const max_queued_reply_bytes = 64 << 10
 
+// When a test exits, whatever it started has this long to end, and is then killed. The test counts
+// as running until they're all gone.
+const helpers_grace = 500ms
+
 // A running test takes eight: its pipes, its transcript's files, and handles on its processes.
 const files_per_test = 10
 const spare_files = 32
@@ -186,8 +190,7 @@ fn Bench.start(edit self, key: Size) {
     output: :pipe,
     // Given the file itself, a test would empty it by opening /dev/stderr.
     error: :pipe,
-    // Whatever the test starts ends with it.
-    group: :tree(0s),
+    group: :tree(helpers_grace),
   }
 
   session = Session(@plan.layout)
