@@ -1,0 +1,31 @@
+"""Runs $PROGRAM on a good test that needs quick replies, beside demanding ones. See run.sh."""
+import shutil
+import sys
+
+from shell_tests import expect_lines, start
+
+PYTHON = f"#!{sys.executable}\nimport os\n"
+LONG = PYTHON + r'for _ in range(20000): os.write(1, b"\1\0\0"); os.read(0, 4)'
+LOGS = "exec yes retrying >&2"
+FLOODS = PYTHON + r'while True: os.write(1, b"\1\0\0" * 1000); os.read(0, 1 << 16)'
+
+
+def expect_long_to_pass(neighbors, *options):
+    """`neighbors` maps each one's name to its source and its result."""
+    tests = {**neighbors, "long": (LONG, "PASS long (20,000 messages)")}
+    bench = start({name: source for name, (source, _) in tests.items()}, *options)
+    expect_lines(bench, [tests[name][1] for name in sorted(tests)])
+    shutil.rmtree("transcripts")
+
+
+def quick(count):
+    return {f"quick{n}": ("exit 0", f"PASS quick{n} (0 messages)") for n in range(count)}
+
+
+def endless(sources):
+    return {f"noisy{n}": (source, f"FAIL noisy{n}: it timed out") for n, source in enumerate(sources)}
+
+
+expect_long_to_pass(quick(10000), "-j", "4")
+expect_long_to_pass(endless([LOGS] * 3), "-j", "4", "--timeout", "3s")
+expect_long_to_pass(endless([FLOODS] * 3), "-j", "4", "--timeout", "3s")
