@@ -29,3 +29,10 @@ def endless(sources):
 expect_long_to_pass(quick(10000), "-j", "4")
 expect_long_to_pass(endless([LOGS] * 3), "-j", "4", "--timeout", "3s")
 expect_long_to_pass(endless([FLOODS] * 3), "-j", "4", "--timeout", "3s")
+
+# Mixtures of those, and the same among more tests than the machine has CPUs, which only sleep.
+for sources in [[LOGS], [FLOODS], [LOGS, FLOODS]]:
+    expect_long_to_pass({**endless(sources), **quick(3000)}, "-j", "4", "--timeout", "3s")
+
+sleepers = {f"idle{n}": ("exec sleep 2", f"PASS idle{n} (0 messages)") for n in range(100)}
+expect_long_to_pass({**sleepers, **endless([LOGS, FLOODS])}, "-j", "103", "--timeout", "3s")

@@ -759,8 +759,10 @@ type FewJobs = Int where 1 <= it <= 5
 // One of the tests' transcripts, and for how long calls on it wait.
 type Holdup { test: u8, is_log: Bool, tenths: Tenths }
 
+fn Holdup.test_among(self, tests: TimedTests) -> Int { Int(@test) % tests.size }
+
 fn Holdup.path(self, tests: TimedTests) -> Text {
-  "transcripts/t{Int(@test) % tests.size}.{if @is_log { "log" } else { "stderr" }}"
+  "transcripts/t{@test_among(tests)}.{if @is_log { "log" } else { "stderr" }}"
 }
 
 fn start_timed(tests: TimedTests, jobs: Int) -> HostProcess {
@@ -803,6 +805,41 @@ test "a late test never passes, whenever the bench is held up and for however lo
         expect process.stdout().lines()[at] == "FAIL t{at}: it timed out"
       }
     }
+  })
+}
+
+test "whatever the bench is held up by for one test, the others get their own results" (
+  tests: TimedTests,
+  jobs: FewJobs,
+  holdup: Holdup,
+  tenths_before: Tenths,
+) {
+  with_bench(() => {
+    process = start_timed(tests, jobs)
+    wait(10ms + 20ms * tenths_before)
+    stall(holdup.path(tests), 100ms * holdup.tenths)
+    _ = process.wait_for_exit(1m)
+    for at, timed in tests {
+      if at != holdup.test_among(tests) {
+        expect process.stdout().lines()[at] == timed.line_alone("t{at}")
+      }
+    }
+  })
+}
+
+test "a signal ends the other tests at once, while the bench is held up for one" {
+  with_bench(() => {
+    add_test("a", [:sleep(1h)])
+    add_test("b", [:sleep(1s), :stderr("stuck\n"), :sleep(1h)])
+    process = start_command("tests -d hub.json -j 2")
+    wait(500ms)
+    expect main_host().edit_disk(disk => disk.stall("transcripts/b.stderr"))
+    wait(1s)
+    process.signal(:term)
+    wait(100ms)
+    expect process.stdout() == "FAIL a: it was interrupted\n"
+    _ = main_host().edit_disk(disk => disk.stall(none))
+    expect process.wait_for_exit(1s) == 143
   })
 }
 
