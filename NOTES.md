@@ -27,6 +27,8 @@
 16. Every test begins from the file of descriptors, whatever another test did to its devices.
 17. A test that runs past its time limit never passes, unless the bench was suspended.
 18. All that a test and its helpers wrote before they ended is judged and recorded.
+19. On a machine with room for them, a test gets the same result beside other tests as alone, whatever
+    the last run left.
 
 ## Other rules
 - Results are printed in the order of the tests' names, each as soon as those before it are known.
@@ -69,6 +71,7 @@
   The bench knows of a suspension by the SIGCONT that ends it.
 - A test's input stays open until it and its helpers have ended, unless it has sent a malformed message.
 - A test that leaves too many replies unread is blocked until it reads them.
+- With more than 255 tests at once, some share a thread of the bench, and so can slow each other.
 - Fewer tests than `--jobs` run at once if the system's limit on open files wouldn't allow more.
 - After SIGINT, SIGTERM or SIGHUP, the tests that were running or waiting are reported as failed, and
   the bench ends by that signal. Under `nohup`, it ignores SIGHUP.

@@ -25,6 +25,9 @@ Each executable file directly in the folder is a test. It passes if it exits wit
 of its messages broke a rule. The bench exits with 0 if all passed, 1 if any failed, and 2 if it
 couldn't begin or couldn't print. Tests run with your rights, and aren't sandboxed.
 
+The time limit is clock time from the test's start. A test doesn't wait while the bench works for the
+others, or empties the last run's transcripts, but an overloaded machine can still slow it.
+
 When a test exits, whatever it started gets up to half a second to end, and what those helpers write
 meanwhile counts as the test's. Anything left is then killed, which doesn't fail the test. The time
 limit covers this wait, and a timeout or a signal to the bench kills everything at once. A test that

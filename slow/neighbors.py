@@ -36,3 +36,11 @@ for sources in [[LOGS], [FLOODS], [LOGS, FLOODS]]:
 
 sleepers = {f"idle{n}": ("exec sleep 2", f"PASS idle{n} (0 messages)") for n in range(100)}
 expect_long_to_pass({**sleepers, **endless([LOGS, FLOODS])}, "-j", "103", "--timeout", "3s")
+
+# However many jobs there are, their starts don't crowd out the tests that are running.
+for jobs in ["64", "1000"]:
+    expect_long_to_pass(quick(10000), "-j", jobs, "--timeout", "3s")
+
+tests = quick(3000)
+bench = start({name: source for name, (source, _) in tests.items()}, "-j", "255", "--timeout", "100ms")
+expect_lines(bench, [tests[name][1] for name in sorted(tests)])

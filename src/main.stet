@@ -4,14 +4,12 @@
 import cli
 import io
 import json
-import queue
 import sockets
 import system
 import tasks
 import unix { Process }
 import hub/descriptors
 import runner/bench { Plan }
-import runner/results { TestResult }
 import runner/suite
 import runner/time_limit
 
@@ -75,37 +73,11 @@ fn run(options: Options) -> u8 {
     fail CannotRun { message: "another run is writing to {plan.transcripts.display()}" }
   }
 
-  // If the output fails, the tests are canceled. A signal cancels the tests but not the printing.
-  test_count = plan.suite.tests.size
-  with Unprinted = queue.Queue<TestResult>.new(test_count) {
-    tasks.cancel_when(
-      () => tasks.uncanceled(forever, () => print_results(test_count)),
-      () => bench.run(plan, queue_result),
-    )
-  }
-}
+  passed = bench.run(plan, outcome => print_line(outcome.line()))
+  failed = plan.suite.tests.size - passed
 
-// Results wait in a queue, so that a slow reader, such as a pager, can't make tests time out.
-shared port Unprinted = queue.Queue<TestResult> { handle }
-
-fn unprinted(take request: queue.Request<TestResult>) -> queue.Response<TestResult> {
-  Unprinted.handle(request)
-}
-
-fn queue_result(outcome: TestResult) {
-  if not queue.try_put(unprinted, outcome) { panic("the queue has room for every result") }
-}
-
-// Returns the exit code.
-fn print_results(test_count: Size) -> u8 {
-  var passed = 0, failed = 0
-  for _ in 0..test_count {
-    :ok(outcome) = queue.pop(unprinted) else panic("nothing closes the queue or cancels this wait")
-    if outcome.has_passed() { passed += 1 } else { failed += 1 }
-    print_line(outcome.line())
-  }
-
-  print_line("{passed} passed, {failed} failed")
+  // A signal cancels the tests but not the printing.
+  tasks.uncanceled(forever, () => print_line("{passed} passed, {failed} failed"))
   if failed == 0 { 0 } else { 1 }
 }
 

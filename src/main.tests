@@ -827,7 +827,7 @@ test "whatever the bench is held up by for one test, the others get their own re
   })
 }
 
-test "a signal ends the other tests at once, while the bench is held up for one" {
+test "a signal kills the other tests at once, while the bench is held up for one" {
   with_bench(() => {
     add_test("a", [:sleep(1h)])
     add_test("b", [:sleep(1s), :stderr("stuck\n"), :sleep(1h)])
@@ -836,10 +836,12 @@ test "a signal ends the other tests at once, while the bench is held up for one"
     expect main_host().edit_disk(disk => disk.stall("transcripts/b.stderr"))
     wait(1s)
     process.signal(:term)
-    wait(100ms)
-    expect process.stdout() == "FAIL a: it was interrupted\n"
+    wait(500ms)
+    expect Exec.signals == [:kill]
     _ = main_host().edit_disk(disk => disk.stall(none))
-    expect process.wait_for_exit(1s) == 143
+    expect process.wait_for_exit(5s) == 143
+    expect process.stdout()
+      == "FAIL a: it was interrupted\nFAIL b: it was interrupted\n0 passed, 2 failed\n"
   })
 }
 

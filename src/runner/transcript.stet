@@ -14,7 +14,10 @@ fn Output.new(path: Path) -> Output {
 
 fn open_empty(path: Path) -> io.File {
   file = io.open_to_write(path, durable: false)
-  file.resize(0)
+
+  // Once ext4 has seen a file cut to nothing, closing it writes it all out, which can take seconds.
+  found = file.stat()
+  if found.size > 0 or found.kind is not :file { file.resize(0) }
   file
 }
 
