@@ -3,6 +3,7 @@
 pub module
 
 import cores
+import exec
 import io
 import semaphore
 import system
@@ -32,13 +33,27 @@ const files_per_job = 10
 const spare_files = 32
 
 // A test's key is its position in the suite.
-locked port Board = Scoreboard { start_next, finish, report_next }
+locked port Board = Scoreboard { start_next, finish, can_report, report_next }
 
 const result_kept = tasks.Notify.new()
 
 // Calls `report` once for each test, in the suite's order, even if the task is canceled. If it
 // fails, the tests are canceled. Returns how many tests passed. Call this in main's own task.
 pub fn run(plan: Plan, report: concurrent fn(TestResult) fails io.Error) -> Size {
+  claim if succeeds { deliver.calls.size == plan.suite.tests.size }
+
+  // The scoreboard gives back what it was given, in the order of the keys. So each result is
+  // reported under its own test's name, and one that has lost its execute bit can't pass.
+  claim before Board.finish(key, outcome) {
+    plan.suite.tests.get(key) is some(test)
+      and outcome.name == test.name
+      and (outcome.ending is not :ran(_) or not test.lacks_execute_bit)
+  }
+
+  // What these two claim would be no use if there were another way to start or report a test.
+  claim never uses exec.start except [run_next]
+  claim never uses Board.report_next except [report_results]
+
   discard_last_run(plan)
   test_count = plan.suite.tests.size
   jobs = jobs_that_fit(plan.jobs)
@@ -79,23 +94,52 @@ fn run_tests(plan: Plan, jobs: Size) {
     }
   })
 
-  // A cancel leaves some tests waiting.
-  tasks.uncanceled(forever, () => {
-    while Board.start_next() is some(key) {
-      name = plan.suite.tests[key].name
-      var transcript = Transcript(plan.transcripts, name)
-      keep(key, transcript.conclude(TestResult { name, ending: :not_run }))
-      _ = tasks.yield_now()
-    }
-  })
+  tasks.uncanceled(forever, () => pass_over_rest(plan))
+}
+
+// A cancel leaves some tests waiting, and they get results too.
+fn pass_over_rest(plan: Plan) {
+  claim before Board.finish(_, outcome) { outcome.ending is :not_run }
+
+  while Board.start_next() is some(key) {
+    name = plan.suite.tests[key].name
+    var transcript = Transcript(plan.transcripts, name)
+    keep(key, transcript.conclude(TestResult { name, ending: :not_run }))
+    _ = tasks.yield_now()
+  }
 }
 
 fn run_job(plan: Plan) {
   // Tests that end without a process never wait, and mustn't keep a cancel unnoticed.
-  while tasks.yield_now() and Board.start_next() is some(key) { keep(key, run_test(plan, key)) }
+  while tasks.yield_now() and run_next(plan) {}
+}
+
+// Returns false if no test is waiting.
+fn run_next(plan: Plan) -> Bool {
+  // A test is started only when the scoreboard says so, which it does once.
+  claim run_test.calls.size <= 1
+  claim before run_test(_, key) { last Board.start_next returned some(key) }
+  claim never uses exec.start except [run_test]
+
+  // What's kept is the very result that the test ended with.
+  claim before Board.finish(key, outcome) { run_test(_, key) returned outcome }
+
+  key = Board.start_next() else return false
+  keep(key, run_test(plan, key))
+  true
 }
 
 fn run_test(plan: Plan, key: Size) -> TestResult {
+  claim result.name == plan.suite.tests[key].name
+  claim exec.start.calls.size <= 1
+  claim before Suite.command(_, named) { named == plan.suite.tests[key].name }
+  claim if plan.suite.tests[key].lacks_execute_bit {
+    exec.start never called and result.ending is not :ran(_)
+  }
+
+  // No test passes without running.
+  claim result.ending is not :ran(_) or RunningTest.finish returned result
+
   Test { name, lacks_execute_bit } = plan.suite.tests[key]
   var transcript = Transcript(plan.transcripts, name)
   if lacks_execute_bit {
@@ -125,10 +169,18 @@ fn keep(key: Size, take outcome: TestResult) {
 }
 
 fn report_results(test_count: Size, report: fn(TestResult) fails io.Error) -> Size {
+  claim if succeeds { deliver.calls.size == test_count }
+
+  // Each result that the scoreboard gives out is handed on, once and as it is.
+  claim before deliver(outcome, _) {
+    last Board.report_next returned some(outcome)
+      and Board.report_next.calls.size == deliver.calls.size + 1
+  }
+
   var passed: Size = 0
   for _ in 0..test_count {
-    :ok(outcome) =
-      result_kept.wait_for_item(() => Board.report_next()) else panic("nothing cancels this wait")
+    _ = result_kept.wait_until(forever, () => Board.can_report())
+    outcome = Board.report_next() else panic("nothing cancels that wait")
     if outcome.has_passed() { passed += 1 }
     deliver(outcome, report)
   }

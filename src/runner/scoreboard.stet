@@ -53,6 +53,8 @@ pub fn Scoreboard.finish(edit self, index: Size, take outcome: TestResult) {
   @running -= 1
 }
 
+pub fn Scoreboard.can_report(self) -> Bool { @slots.get(@reported) is some(:done(_)) }
+
 // Results come out in the tests' order, whichever ends first, so that two runs can be compared.
 pub fn Scoreboard.report_next(edit self) -> TestResult? {
   // Each result is reported once, and none is skipped.
@@ -66,5 +68,3 @@ pub fn Scoreboard.report_next(edit self) -> TestResult? {
   @reported += 1
   outcome
 }
-
-pub fn Scoreboard.is_complete(self) -> Bool { @reported == @slots.size }

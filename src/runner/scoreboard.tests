@@ -1,5 +1,7 @@
 fn result_of(index: Int) -> TestResult { TestResult { name: "{index}", ending: :not_run } }
 
+fn Scoreboard.is_complete(self) -> Bool { @reported == @slots.size }
+
 test "a result waits for those before it" {
   var board = Scoreboard(3, 2)
   expect board.start_next() == 0 and board.start_next() == 1 and board.start_next() == none
