@@ -1,5 +1,8 @@
 #!/usr/bin/env python3
 """Tests the built program, $PROGRAM, on tests that close their output. It runs in an empty folder."""
+from itertools import product
+from pathlib import Path
+
 from shell_tests import errors_of, expect_lines, start
 
 # An output that ends in part of a message closes the input. One that ends after whole ones doesn't.
@@ -17,3 +20,32 @@ expect_lines(
     ],
 )
 assert errors_of("cut2") == "4\n"
+
+# Wherever the output ends, the test gets each reply that it's owed. Its input then ends just if a
+# message was cut. 20,000 replies are more than a pipe holds, so some are still waiting by then.
+messages = ["010000", "03000109", "0500020109", "1100040101aabb"]
+parts = [""] + [message[:size] for message in messages for size in range(2, len(message), 2)]
+tests, lines, errors = {}, [], {}
+for count, part in product([0, 1, 20000], sorted(set(parts))):
+    name = f"{len(tests):02}"
+    Path(f"{name}.sent").write_bytes(bytes.fromhex("010000" * count + part))
+    tests[name] = f"cat {name}.sent; exec >&-; sleep 0.1; "
+    if part:
+        tests[name] += "wc -c >&2"
+        lines.append(f"FAIL {name}: message {count + 1} (starting {part[:6]}) is truncated")
+        errors[name] = f"{4 * count}\n"
+    else:
+        tests[name] += f"head -c {4 * count} | wc -c >&2; timeout 0.5 cat; echo $? >&2"
+        lines.append(f"PASS {name} ({count:,} message{'s' * (count != 1)})")
+        errors[name] = f"{4 * count}\n124\n"
+
+# A pause in the middle of a message isn't its end, and nor is a test's exit while a helper goes on.
+tests["paused"] = r"printf '\1\0'; sleep 0.7; printf '\0'; head -c 4 | wc -c >&2"
+tests["shared"] = r"exec 3<&0; printf '\1\0'; (sleep 0.1; printf '\0'; head -c 4 <&3 | wc -c >&2) &"
+for name in ["paused", "shared"]:
+    lines.append(f"PASS {name} (1 message)")
+    errors[name] = "4\n"
+
+expect_lines(start(tests, "-j", "4"), lines)
+for name in tests:
+    assert errors_of(name) == errors[name], f"{name} logged {errors_of(name)!r}"
