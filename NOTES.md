@@ -69,7 +69,8 @@
 - The time limit counts while the bench is suspended, as by Ctrl-Z, and the tests run on. One that
   needs a reply times out, but one that exits meanwhile is judged by its exit code, even if it was late.
   The bench knows of a suspension by the SIGCONT that ends it.
-- A test's input stays open until it and its helpers have ended, unless it has sent a malformed message.
+- A test's input stays open until it and its helpers have ended, unless it has sent a malformed
+  message. Part of a message counts as one as soon as the test and its helpers have closed their output.
 - A test that leaves too many replies unread is blocked until it reads them.
 - With more than 255 tests at once, some share a thread of the bench, and so can slow each other.
 - Fewer tests than `--jobs` run at once if the system's limit on open files wouldn't allow more.

@@ -35,7 +35,7 @@ for count, part in product([0, 1, 20000], sorted(set(parts))):
         lines.append(f"FAIL {name}: message {count + 1} (starting {part[:6]}) is truncated")
         errors[name] = f"{4 * count}\n"
     else:
-        tests[name] += f"head -c {4 * count} | wc -c >&2; timeout 0.5 cat; echo $? >&2"
+        tests[name] += f"head -c {4 * count} | wc -c >&2; timeout 0.5 cat > /dev/null; echo $? >&2"
         lines.append(f"PASS {name} ({count:,} message{'s' * (count != 1)})")
         errors[name] = f"{4 * count}\n124\n"
 

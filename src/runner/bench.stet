@@ -27,9 +27,9 @@ const max_starts_at_once = 2
 
 locked port Starts = semaphore.Semaphore
 
-// A job's thread takes two, and its test eight: its pipes, its transcript's files, and handles on
+// A job's thread takes two, and its test nine: its pipes, its transcript's files, and handles on
 // its processes. A start needs a few more, which come out of the spare ones.
-const files_per_job = 10
+const files_per_job = 11
 const spare_files = 32
 
 // A test's key is its position in the suite.

@@ -86,6 +86,19 @@ pub fn Session.serve(edit self, max_messages: Size) -> List<u8> {
   bytes
 }
 
+// Call this once no more bytes can come, and those that did have been answered.
+pub fn Session.end_output(edit self) {
+  require not @has_backlog
+
+  // Any part of a message is now a breach, and an end after whole messages changes nothing.
+  claim @is_garbled == (@received != stream_of(@referee.heard))
+  claim @is_garbled or identical(self, old self)
+  claim @received == old @received and @referee.heard == old @referee.heard and not @has_backlog
+
+  if @is_garbled { return }
+  @inbox.finish() catch error { @reject(error) }
+}
+
 // Call this when the test has ended. What it sent last is judged like the rest.
 pub fn Session.finish(edit self) {
   // Every whole message has been heard, and anything after them is a breach.
@@ -129,10 +142,7 @@ pub fn Session.finish(edit self) {
     if @answer_next() is none { break }
   }
 
-  if not @is_garbled {
-    @inbox.finish() catch error { @reject(error) }
-  }
-
+  @end_output()
   @referee.finish()
 }
 

@@ -212,3 +212,18 @@ test "each message and its reply are in the transcript once, in order" (
 
   expect transcript == lines.join("")
 }
+
+test "an output that ends is garbled just if it ends inside a message" (
+  sent: List<Message>,
+  last: Message,
+  cut: u16,
+) {
+  part = encode(last)[..Int(cut) % encode(last).size]
+  var session = new_session()
+  session.receive(sent.flat_map(encode) + part)
+  _ = session.serve(sent.size + 1)
+  expect not session.is_garbled
+  session.end_output()
+  expect session.is_garbled == not part.is_empty()
+  expect session.take_transcript().ends_with(": it is truncated\n") == not part.is_empty()
+}
