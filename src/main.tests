@@ -382,6 +382,38 @@ test "a transcript replaces the last run's" {
   })
 }
 
+test "a test that isn't run replaces its old transcripts too, and other tests' are left alone" {
+  with_bench(() => {
+    write_file("tests/lost", "#!/bin/sh\n")
+    old_log = "1 > count_ports\n1 < ports count=1\nPASS lost (1 message)\n"
+    write_file("transcripts/lost.log", old_log.repeat(3))
+    write_file("transcripts/lost.stderr", "retrying\n".repeat(20))
+    write_file("transcripts/gone.log", "PASS gone (0 messages)\n")
+    for options in ["", " -j 1 --timeout 1ms"] {
+      expect run_command("tests -d hub.json{options}")
+        == CommandResult { exit_code: 1, stdout: "{lost_line("lost")}0 passed, 1 failed\n" }
+      expect read_file("transcripts/lost.log") == lost_line("lost")
+      expect read_file("transcripts/lost.stderr") == ""
+      expect read_file("transcripts/gone.log") == "PASS gone (0 messages)\n"
+    }
+  })
+}
+
+test "an old transcript that can't be emptied is kept, and counts only against its own test" {
+  with_bench(() => {
+    for name in ["lost", "more"] { write_file("tests/{name}", "#!/bin/sh\n") }
+    write_file("transcripts/lost.stderr/kept", "x\n")
+    expect run_command("tests -d hub.json") == CommandResult {
+      exit_code: 1,
+      stdout: "FAIL lost: it couldn't be started: it has no execute bit; "
+        + "its transcript couldn't be written: it's a folder\n"
+        + "{lost_line("more")}0 passed, 2 failed\n",
+    }
+
+    expect read_file("transcripts/lost.stderr/kept") == "x\n"
+  })
+}
+
 test "a test whose transcript can't be opened fails, and the others still run" {
   with_bench(() => {
     for name in ["a", "b"] { add_test(name, []) }
