@@ -1,10 +1,5 @@
 # Notes
 
-## Open questions
-- **What address should a device have if it begins configured on a port above 127?** The ticket gives
-  it its port's number, but SPEC.md and rule 2 allow no address above 127, and no test could enumerate
-  it that way. So the file is refused. The alternative is to let the file name another address.
-
 ## Rules that must always hold
 1. A hub accepts an address for a port only after that port has been reset.
 2. An address is between 1 and 127, and no two devices on a hub share one.
@@ -71,7 +66,8 @@
   The bench knows of a suspension by the SIGCONT that ends it.
 - A test's input stays open until it and its helpers have ended, unless it has sent a malformed
   message. Part of a message counts as one as soon as the test and its helpers have closed their output.
-- A test that leaves too many replies unread is blocked until it reads them.
+- A test that leaves too many replies unread is blocked until it reads them. So are its helpers, and
+  what one hasn't passed on by the time it's killed is lost.
 - With more than 255 tests at once, some share a thread of the bench, and so can slow each other.
 - Fewer tests than `--jobs` run at once if the system's limit on open files wouldn't allow more.
 - After SIGINT, SIGTERM or SIGHUP, the tests that were running or waiting are reported as failed, and

@@ -80,7 +80,8 @@ Codes are in hex. Ports, devices and configurations are numbered from 1. An addr
 and has to be unused on that hub. The hub stalls any message that it can't carry out, and that fails
 the test unless `expect_stall` came just before or the stall is excused, as below. A message that's
 truncated, is overlong or has an unknown code always fails the test. It gets no reply, and the hub
-closes the test's input.
+closes the test's input. That's also so as soon as a test's output ends partway through a message. If
+it ends after whole messages, the input stays open.
 
 ## Unplugs and faults
 A test can set up trouble and then call its driver, as [example/tests/recovers](example/tests/recovers)
@@ -171,7 +172,8 @@ device has no configuration N, has no `port`, or is on a port above 127, which c
 - The decoder returns the very message that was sent, and an error for a truncated or overlong one.
 - Wherever a test's bytes are cut into chunks, its hub gets the whole messages in them, each once and
   in order, up to the first malformed one. It never gets part of a message, and a message isn't
-  called malformed while the rest of it could still come.
+  called malformed while the rest of it could still come. Seeing that a test's output has ended, and
+  closing its input, are only tested.
 - The bytes that are queued for a test are its hub's replies, in the form given above. While replies
   wait for room, no more messages are answered. That they're sent later is only tested.
 
@@ -189,16 +191,18 @@ device has no configuration N, has no `port`, or is on a port above 127, which c
 - A result is a pass only if it records exit code 0, no broken rule and no failure of its transcript.
   So one that records a timeout or a crash is a failure. That it records how the test really ended is
   only tested.
-- If the run comes to an end, each test that was found has had exactly one result handed on for
-  printing, under its own name and in order. It's the result that was kept when the test ended. None
-  is started twice.
+- If the run comes to an end, and its printing doesn't fail, each test that was found has had exactly
+  one result handed on for printing, under its own name and in order. It's the result that was kept
+  when the test ended. None is started twice.
 - A test that was found to have no execute bit is never started, and never passes.
 
 **Where the proofs stop.** Only the decoder and the hub are proved not to panic. Nothing proves that a
 run ends, or that a hub answers soon enough for its test's time limit. These are only tested too:
 - Finding the tests, which includes telling them from data and seeing which have no execute bit.
 - Reading the file of descriptors, refusing one with a mistake, and giving each test a new hub from it.
-- Starting, timing and killing the processes, and handling signals.
+- Starting, timing and killing the processes, waiting for their helpers, and handling signals.
+- That a late test never passes, unless the bench was suspended.
+- That a test's result doesn't depend on the tests beside it, or on what the last run left.
 - That no test fails because the others have used up the open files.
 - Passing each test's output to its own hub, and the pipes.
 - That a payload's limit is 1,024 bytes. The proofs take that number from the code.
@@ -216,3 +220,4 @@ That only a running test gets a result is checked on every call, and the bench p
 | src/runner | Judging a test, running the processes, and writing transcripts |
 | proofs | Proofs that took a long search, which `stet prove` saves |
 | test | Scripts that try the built program with real processes, signals and floods |
+| slow | Scripts that need an idle machine and gigabytes of disk. Run them by `slow/run.sh tmp/hubbench` |

@@ -1,4 +1,5 @@
 # Reviews
+The four bugs below have since been fixed, and so has the loss of what a test sends through a helper.
 
 ## 2027-01-07, second review, of 5e00201
 This looked where the review below didn't, and found three bugs. That review's bug is still open too.
