@@ -1,15 +1,13 @@
 #!/usr/bin/env python3
-"""Tests devices that begin configured on the built program, $PROGRAM. It runs in an empty folder."""
-import json
-from pathlib import Path
+"""Tests devices that begin configured."""
+from harness import Bench, exchanging, expect_conversations, write_hub, write_tests
 
-from exchanges import add_test, check_cases, expect_equal, run
-
-Path("hub.json").write_text("""{"ports": 4, "devices": [
-  {"port": 3, "configured": 2, "descriptor": "aa", "configurations": [
-    {"descriptor": "01", "endpoints": [{"number": 1, "data": "11"}]},
-    {"descriptor": "02", "endpoints": [{"number": 1, "data": "22", "writable": true}]}]},
-  {"port": 1, "descriptor": "bb", "configurations": []}]}""")
+write_hub(ports=4, devices=[
+    {"port": 3, "configured": 2, "descriptor": "aa", "configurations": [
+        {"descriptor": "01", "endpoints": [{"number": 1, "data": "11"}]},
+        {"descriptor": "02", "endpoints": [{"number": 1, "data": "22", "writable": True}]}]},
+    {"port": 1, "descriptor": "bb", "configurations": []},
+])
 
 ACK = "800000", "ack"
 READ = "1000020301", "read address=3 endpoint=1"
@@ -44,8 +42,8 @@ cases = {
 }
 
 # Each begins from the file, whether it follows a test that wrote, reset or unplugged, or runs beside it.
-for jobs in [1, 4]:
-    check_cases(cases, "3 passed, 1 failed", jobs)
+for jobs in ["1", "4"]:
+    expect_conversations(cases, "-j", jobs, "--timeout", "60s")
 
 # On the largest hub, every address is in use from the start, by a device in its last configuration.
 ports, addresses = range(1, 256), range(1, 128)
@@ -53,16 +51,16 @@ devices = [{"port": port, "descriptor": "", "configurations": []} for port in po
 for device in devices[:127]:
     last = {"descriptor": "", "endpoints": [{"number": 255, "data": f"{device['port']:02x}" * 1024}]}
     device.update(configured=255, configurations=[{"descriptor": ""}] * 254 + [last])
-Path("largest.json").write_text(json.dumps({"ports": 255, "devices": devices}))
-add_test("largest", "all_ready", [
+write_hub(ports=255, devices=devices)
+exchanges = [
     *[(f"100002{address:02x}ff", "820400" + f"{address:02x}" * 1024) for address in addresses],
     *[(f"020001{port:02x}", f"84000205{port:02x}" if port <= 127 else "8400020100") for port in ports],
     ("080000", "8200ff" + bytes(ports).hex()),
     ("030001ff", "800000"),
     ("040001ff", "800000"),
     *[(f"050002ff{address:02x}", "810000") for address in addresses],
-])
-expect_equal(run("largest", "largest.json"), [
+]
+write_tests({"all_ready": exchanging(exchanges)})
+Bench("--timeout", "60s").expect_results([
     "FAIL all_ready: message 386 (set_address port=255 address=1) was stalled: the address is in use",
-    "0 passed, 1 failed",
 ])

@@ -1,14 +1,12 @@
 #!/usr/bin/env python3
-"""Tests unplugs and faults on the built program, $PROGRAM. It runs in an empty folder."""
-import json
-from pathlib import Path
+"""Tests unplugs and faults."""
+from harness import Bench, exchanging, expect_conversations, expect_equal, log_of, write_hub, write_tests
 
-from exchanges import add_test, check_cases, expect_equal, run
-
-Path("hub.json").write_text("""{"ports": 2, "devices": [
-  {"port": 1, "descriptor": "aa", "configurations": [
-    {"descriptor": "01", "endpoints": [{"number": 1, "data": "15", "writable": true}]}]},
-  {"descriptor": "bb", "configurations": []}]}""")
+write_hub(ports=2, devices=[
+    {"port": 1, "descriptor": "aa", "configurations": [
+        {"descriptor": "01", "endpoints": [{"number": 1, "data": "15", "writable": True}]}]},
+    {"descriptor": "bb", "configurations": []},
+])
 
 ACK = "800000", "ack"
 ATTACHED = "8400020100", "status state=attached address=0"
@@ -75,15 +73,15 @@ cases = {
 }
 
 # They all run at once, and none sees another's trouble.
-check_cases(cases, "1 passed, 3 failed")
+expect_conversations(cases, "-j", "4", "--timeout", "60s")
 
 # The largest hub has every fault set on every port, and then all its devices leave together.
 ports = range(1, 256)
 devices = [{"port": port, "descriptor": "", "configurations": []} for port in ports]
-Path("largest.json").write_text(json.dumps({"ports": 255, "devices": devices}))
+write_hub(ports=255, devices=devices)
 all_ports = "080000", "8200ff" + bytes(ports).hex()
 codes = ["03", "04", "05", "06", "07", "10", "11"]
-add_test("largest", "all_leave", [
+exchanges = [
     all_ports,
     *[(f"230003{port:02x}{code}ff", "800000") for port in ports for code in codes],
     *[(f"210002{port:02x}ff", "800000") for port in reversed(ports)],
@@ -91,12 +89,12 @@ add_test("largest", "all_leave", [
     *[(f"220002{port:02x}{256 - port:02x}", "800000") for port in ports],
     *[(f"040001{port:02x}", "810000") for port in ports],
     all_ports,
-])
-expect_equal(
-    run("largest", "largest.json"),
-    ["FAIL all_leave: message 3 (fault port=1 code=04 count=255) never took effect", "0 passed, 1 failed"],
+]
+write_tests({"all_leave": exchanging(exchanges)})
+Bench("--timeout", "60s").expect_results(
+    ["FAIL all_leave: message 3 (fault port=1 code=04 count=255) never took effect"]
 )
 expect_equal(
-    [line for line in Path("transcripts/all_leave.log").read_text().splitlines() if "!" in line],
+    [line for line in log_of("all_leave").splitlines() if "!" in line],
     [f"{1 + 255 * 9} ! unplugged port={port}" for port in ports],
 )
