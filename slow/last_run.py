@@ -2,16 +2,16 @@
 import shutil
 import subprocess
 
-from shell_tests import errors_of, expect_lines, start
+from harness import Bench, errors_of, write_hub, write_tests
 
+write_hub(ports=1)
 subprocess.run("mkdir transcripts; yes | head -c 3G > transcripts/c.stderr", shell=True, check=True)
-tests = {
+write_tests({
     "a_late": "sleep 0.4",
     "b_good": r"sleep 0.05; printf '\1\0\0'; head -c 4 > /dev/null",
     "c": "exit 0",
-}
-expect_lines(
-    start(tests, "-j", "4", "--timeout", "300ms"),
+})
+Bench("-j", "4", "--timeout", "300ms").expect_results(
     ["FAIL a_late: it timed out", "PASS b_good (1 message)", "PASS c (0 messages)"],
 )
 assert errors_of("c") == ""
@@ -23,6 +23,7 @@ for source, line in [
     ("exec yes retrying >&2", "FAIL e_loops: it timed out"),
     ("exit 0", "PASS e_loops (0 messages)"),
 ]:
-    expect_lines(start({**tests, "e_loops": source}, "-j", "4"), lines + [line])
+    write_tests({**tests, "e_loops": source})
+    Bench("-j", "4").expect_results(lines + [line])
 
 shutil.rmtree("transcripts")

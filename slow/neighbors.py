@@ -1,21 +1,24 @@
 """Runs $PROGRAM on a good test that needs quick replies, beside demanding ones. See run.sh."""
 import shutil
-import sys
 
-from shell_tests import expect_lines, start
+from harness import PYTHON, Bench, write_hub, write_tests
 
-PYTHON = f"#!{sys.executable}\nimport os\n"
-LONG = PYTHON + r'for _ in range(20000): os.write(1, b"\1\0\0"); os.read(0, 4)'
+write_hub(ports=1)
+
+LONG = PYTHON + "import os\n" + r'for _ in range(20000): os.write(1, b"\1\0\0"); os.read(0, 4)'
 LOGS = "exec yes retrying >&2"
-FLOODS = PYTHON + r'while True: os.write(1, b"\1\0\0" * 1000); os.read(0, 1 << 16)'
+FLOODS = PYTHON + "import os\n" + r'while True: os.write(1, b"\1\0\0" * 1000); os.read(0, 1 << 16)'
+
+
+def expect_each_result(tests, *options):
+    """`tests` maps each one's name to its source and its result."""
+    write_tests({name: source for name, (source, _) in tests.items()})
+    Bench(*options).expect_results([tests[name][1] for name in sorted(tests)])
+    shutil.rmtree("transcripts")
 
 
 def expect_long_to_pass(neighbors, *options):
-    """`neighbors` maps each one's name to its source and its result."""
-    tests = {**neighbors, "long": (LONG, "PASS long (20,000 messages)")}
-    bench = start({name: source for name, (source, _) in tests.items()}, *options)
-    expect_lines(bench, [tests[name][1] for name in sorted(tests)])
-    shutil.rmtree("transcripts")
+    expect_each_result({**neighbors, "long": (LONG, "PASS long (20,000 messages)")}, *options)
 
 
 def quick(count):
@@ -41,6 +44,4 @@ expect_long_to_pass({**sleepers, **endless([LOGS, FLOODS])}, "-j", "103", "--tim
 for jobs in ["64", "1000"]:
     expect_long_to_pass(quick(10000), "-j", jobs, "--timeout", "3s")
 
-tests = quick(3000)
-bench = start({name: source for name, (source, _) in tests.items()}, "-j", "255", "--timeout", "100ms")
-expect_lines(bench, [tests[name][1] for name in sorted(tests)])
+expect_each_result(quick(3000), "-j", "255", "--timeout", "100ms")

@@ -1,11 +1,13 @@
 #!/usr/bin/env python3
-"""Holds up the built program, $PROGRAM, in its work for one test. It runs in an empty folder."""
+"""Holds up one part of the bench's work, and tests that the rest goes on."""
 import fcntl
 import os
 import signal
 from contextlib import contextmanager
 
-from shell_tests import start
+from harness import Bench, write_hub, write_tests
+
+write_hub(ports=1)
 
 
 @contextmanager
@@ -20,22 +22,18 @@ def held(path):
 # While the bench is stuck on c's transcript, it answers a, prints its result, and passes a signal
 # on to b. If it waited for c, then c would run and pass, once the system had ended the hold.
 os.mkdir("transcripts")
-tests = {
+write_tests({
     "a": r"sleep 0.5; printf '\1\0\0'; head -c 4 > /dev/null",
     "b": "sleep 100",
     "c": "exit 0",
-}
+})
 with held("transcripts/c.stderr"):
-    bench = start(tests, "-j", "3", "--timeout", "2m")
-    lines = [bench.stdout.readline()]
+    bench = Bench("-j", "3", "--timeout", "2m")
+    bench.read_lines(1)
     bench.terminate()
-    lines.append(bench.stdout.readline())
+    bench.read_lines(1)
 
-lines += bench.stdout.readlines()
-assert lines == [
-    "PASS a (1 message)\n",
-    "FAIL b: it was interrupted\n",
-    "FAIL c: it wasn't run\n",
-    "1 passed, 2 failed\n",
-], lines
-assert bench.wait() == -signal.SIGTERM
+bench.expect_results(
+    ["PASS a (1 message)", "FAIL b: it was interrupted", "FAIL c: it wasn't run"],
+    ended_by=signal.SIGTERM,
+)

@@ -1,12 +1,12 @@
 #!/usr/bin/env python3
-"""Runs the built program, $PROGRAM, with more jobs than it has threads. It runs in an empty folder."""
+"""Runs more jobs than the bench has threads."""
 import os
 import resource
 import sys
 import time
 from pathlib import Path
 
-from shell_tests import expect_lines, start
+from harness import Bench, write_hub, write_tests
 
 _, max_files = resource.getrlimit(resource.RLIMIT_NOFILE)
 if max_files < 4096:
@@ -19,12 +19,13 @@ os.mkdir("began")
 os.mkfifo("gate")
 gate = os.open("gate", os.O_RDWR)
 tests = {f"{n:03}": f": > began/{n}; read _ < gate" for n in range(310)}
-bench = start(tests, "-j", "300", "--timeout", "60s")
-while len(os.listdir("began")) < 300 and bench.poll() is None:
-    time.sleep(0.05)
+write_hub(ports=1)
+write_tests(tests)
+bench = Bench("-j", "300", "--timeout", "60s")
+bench.wait_until(lambda: len(os.listdir("began")) >= 300)
 
 time.sleep(0.5)
 began = len(os.listdir("began"))
 os.write(gate, b"\n" * len(tests))
-expect_lines(bench, [f"PASS {name} (0 messages)" for name in tests])
+bench.expect_results([f"PASS {name} (0 messages)" for name in tests])
 assert began == 300, f"{began} tests ran at once"

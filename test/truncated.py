@@ -1,24 +1,23 @@
 #!/usr/bin/env python3
-"""Tests the built program, $PROGRAM, on tests that close their output. It runs in an empty folder."""
+"""Tests what happens when a test closes its output, which may be partway through a message."""
 from itertools import product
 from pathlib import Path
 
-from shell_tests import errors_of, expect_lines, start
+from harness import Bench, errors_of, write_hub, write_tests
+
+write_hub(ports=1)
 
 # An output that ends in part of a message closes the input. One that ends after whole ones doesn't.
-tests = {
+write_tests({
     "cut": r"printf '\5\0\2\1'; exec >&-; cat > /dev/null",
     "cut2": r"printf '\1\0\0\5'; exec >&-; wc -c >&2",
     "whole": r"printf '\1\0\0'; exec >&-; cat > /dev/null",
-}
-expect_lines(
-    start(tests, "--timeout", "3s"),
-    [
-        "FAIL cut: message 1 (starting 050002) is truncated",
-        "FAIL cut2: message 2 (starting 05) is truncated",
-        "FAIL whole: it timed out",
-    ],
-)
+})
+Bench("--timeout", "3s").expect_results([
+    "FAIL cut: message 1 (starting 050002) is truncated",
+    "FAIL cut2: message 2 (starting 05) is truncated",
+    "FAIL whole: it timed out",
+])
 assert errors_of("cut2") == "4\n"
 
 # Wherever the output ends, the test gets each reply that it's owed. Its input then ends just if a
@@ -46,6 +45,7 @@ for name in ["paused", "shared"]:
     lines.append(f"PASS {name} (1 message)")
     errors[name] = "4\n"
 
-expect_lines(start(tests, "-j", "4"), lines)
+write_tests(tests)
+Bench("-j", "4").expect_results(lines)
 for name in tests:
     assert errors_of(name) == errors[name], f"{name} logged {errors_of(name)!r}"

@@ -1,36 +1,36 @@
 #!/usr/bin/env python3
-"""Tests the built program, $PROGRAM, on tests that leave helpers. It runs in an empty folder."""
+"""Tests what becomes of a test's helpers, which are the processes that it leaves running."""
 import os
+import signal
 import time
 from itertools import product
 from pathlib import Path
 
-from shell_tests import errors_of, expect_lines, start
+from harness import Bench, errors_of, is_gone, write_hub, write_tests
+
+write_hub(ports=1)
 
 BASH = "#!/usr/bin/env bash\n"
 STALLED = "message 1 (reset port=9) was stalled: the hub has no such port"
 
-tests = {
+write_tests({
     "a_sends": BASH + r"exec > >(tee /dev/null); printf '\3\0\1\11'",
     "b_logs": BASH + "exec 2> >(tee /dev/null >&2); echo why >&2; exit 1",
     "c_sends_later": r"(sleep 0.1; printf '\1\0\0'; echo done >&2; exit 3) & exit 0",
-}
-expect_lines(
-    start(tests),
+})
+Bench().expect_results(
     [f"FAIL a_sends: {STALLED}", "FAIL b_logs: it exited with code 1", "PASS c_sends_later (1 message)"],
 )
 assert errors_of("b_logs") == "why\n" and errors_of("c_sends_later") == "done\n"
 
-
-def is_gone(pid_file):
-    return not Path("/proc", Path(pid_file).read_text().strip()).exists()
-
-
 # A helper that stays is killed after half a second, or at the time limit if that comes first.
+write_tests({"a": "sleep 60 & echo $! > helper.pid; exit 0"})
 began = time.monotonic()
-expect_lines(start({"a": "sleep 60 & echo $! > helper.pid; exit 0"}), ["PASS a (0 messages)"])
+Bench().expect_results(["PASS a (0 messages)"])
 assert 0.5 <= time.monotonic() - began < 5 and is_gone("helper.pid")
-expect_lines(start({"a": "sleep 60 & exit 0"}, "--timeout", "200ms"), ["FAIL a: it timed out"])
+
+write_tests({"a": "sleep 60 & exit 0"})
+Bench("--timeout", "200ms").expect_results(["FAIL a: it timed out"])
 
 # However a helper was started and however its test ended, what it does afterward is the test's, and
 # its exit code isn't. Each of these waits for the test's end of a pipe to close.
@@ -63,15 +63,17 @@ for (how, launcher), (end, ending), (what, deed) in product(
     lines[name] = f"FAIL {name}: {problems}" if problems else f"PASS {name} (1 message)"
     errors[name] = deed[2]
 
-expect_lines(start(tests, "-j", "2"), [lines[name] for name in sorted(tests)])
+write_tests(tests)
+Bench("-j", "2").expect_results([lines[name] for name in sorted(tests)])
 for name in tests:
     assert errors_of(name) == errors[name], f"{name} logged {errors_of(name)!r}"
 
 # A signal to the bench doesn't wait for a helper, even one that has left its test's group.
 helper = "echo $$ > new; mv new last.pid; read _ < signaled; sleep 0.4; touch outlived"
 os.mkfifo("signaled")
-bench = start({"a": f"setsid sh -c '{helper}' & sleep 60"})
+write_tests({"a": f"setsid sh -c '{helper}' & sleep 60"})
+bench = Bench()
 with open("signaled", "w"):
     bench.terminate()
-assert bench.communicate(timeout=60)[0] == "FAIL a: it was interrupted\n0 passed, 1 failed\n"
+bench.expect_results(["FAIL a: it was interrupted"], ended_by=signal.SIGTERM, seconds=60)
 assert is_gone("last.pid") and not Path("outlived").exists()
