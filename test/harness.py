@@ -46,9 +46,13 @@ class Bench(subprocess.Popen):
         self.printed = b""
         self.warnings = None
 
-    def wait_until(self, condition):
+    def wait_until(self, condition, seconds=120):
         """Also returns if the bench has ended, so that a check of its results can say why."""
+        deadline = time.monotonic() + seconds
         while not condition() and self.poll() is None:
+            if time.monotonic() > deadline:
+                self.kill()
+                raise TimeoutError(f"the wait wasn't over after {seconds} s")
             time.sleep(0.02)
 
     def read_lines(self, count):
@@ -75,7 +79,9 @@ class Bench(subprocess.Popen):
         expected = [*results, f"{len(results) - failed} passed, {failed} failed"]
         printed = self.finish(seconds)
         wrong = [pair for pair in zip(expected, printed) if pair[0] != pair[1]]
-        assert printed == expected, f"in {len(printed)} lines, (expected, printed) has {wrong[:5]}"
+        assert printed == expected, (
+            f"in {len(printed)} lines, (expected, printed) has {wrong[:5]}. Warnings: {self.warnings}"
+        )
         expect_equal(self.returncode, -ended_by if ended_by else min(failed, 1))
 
 

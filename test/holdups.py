@@ -37,3 +37,13 @@ bench.expect_results(
     ["PASS a (1 message)", "FAIL b: it was interrupted", "FAIL c: it wasn't run"],
     ended_by=signal.SIGTERM,
 )
+
+# The hubs go on answering while nobody reads the results, which here overfill the pipe.
+names = [f"{number:0203}" for number in range(400)]
+write_tests({
+    **dict.fromkeys(names, "exit 0"),
+    "last": r"printf '\1\0\0'; head -c 4 > /dev/null; touch answered",
+})
+bench = Bench()
+bench.wait_until(lambda: os.path.exists("answered"), seconds=30)
+bench.expect_results([f"PASS {name} (0 messages)" for name in names] + ["PASS last (1 message)"])
