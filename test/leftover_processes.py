@@ -77,3 +77,10 @@ with open("signaled", "w"):
     bench.terminate()
 bench.expect_results(["FAIL a: it was interrupted"], ended_by=signal.SIGTERM, seconds=60)
 assert is_gone("last.pid") and not Path("outlived").exists()
+
+# If a test kills its parent, its helper outlives it and keeps its output open. The run doesn't wait.
+write_tests({"a": "setsid sleep 8 & echo $! > survivor.pid; sleep 0.1; kill -KILL $PPID"})
+began = time.monotonic()
+Bench().expect_results(["FAIL a: it crashed with SIGKILL"])
+assert time.monotonic() - began < 5 and not is_gone("survivor.pid")
+os.kill(int(Path("survivor.pid").read_text()), signal.SIGKILL)

@@ -1,5 +1,7 @@
 #!/usr/bin/env python3
 """Tests what the files in the folder of transcripts hold."""
+from pathlib import Path
+
 from harness import Bench, errors_of, expect_equal, write_hub, write_tests
 
 write_hub(ports=1)
@@ -13,3 +15,9 @@ expect_equal(errors_of("a"), "one\ntwo\nthree\n")
 write_tests({"a": r'printf "\377\000\000"; cat > /dev/null; echo "no reply" >&2'})
 Bench().expect_results(["FAIL a: message 1 (starting ff0000) has an unknown code"])
 expect_equal(errors_of("a"), "no reply\n")
+
+# The last run's files are all emptied before the first test starts.
+for extension in ["log", "stderr"]:
+    Path(f"transcripts/b.{extension}").write_text("stale\n")
+write_tests({"a": "test ! -s transcripts/b.log && test ! -s transcripts/b.stderr", "b": "exit 0"})
+Bench("-j", "1").expect_results(["PASS a (0 messages)", "PASS b (0 messages)"])
