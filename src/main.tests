@@ -5,13 +5,12 @@ import unix { Process, SignalKind }
 import server/scenarios {
   CommandResult, HostProcess, main_host, read_file, run_command, start_command, wait, write_file,
 }
-
-const devices = `{"ports": 1, "devices": [{"port": 1, "descriptor": "d1", "configurations": []}]}`
+import hub/samples { device_with, file_with, one_port }
 
 with scenarios
 
 fn with_bench(scene: fn()) {
-  scenarios.run(main, autostart: false, files: [("hub.json", devices)], scene)
+  scenarios.run(main, autostart: false, files: [("hub.json", one_port)], scene)
 }
 
 fn add_test(name: Str, take steps: List<ScriptStep>, code: Int = 0, mode: u16 = 0o755) {
@@ -576,61 +575,46 @@ test "a run that can't begin exits with 2, and says why" {
   })
 }
 
-fn on_port(port: Int) -> Text {
-  `{"port":` + "{port}" + `,"descriptor":"","configurations":[]}`
+fn run_with_devices(ports: Int, devices: [Str]) -> CommandResult {
+  write_file("hub.json", file_with(ports, devices))
+  write_file("tests/lost", "#!/bin/sh\n")
+  run_command("tests -d hub.json")
+}
+
+// What `run_with_devices` gives if the file is accepted.
+fn accepted() -> CommandResult {
+  CommandResult { exit_code: 1, stdout: "{lost_line("lost")}0 passed, 1 failed\n" }
 }
 
 test "a file may have unplugged devices, up to 255 in all, but none on port 0" {
-  spare = `{"descriptor":"","configurations":[]}`
-  (ports, listed, is_accepted) = each(
-    (1, "{spare},{on_port(1)},{spare}", true),
-    (2, "{on_port(2)}{",{spare}".repeat(254)}", true),
-    (2, "{on_port(2)}{",{spare}".repeat(255)}", false),
-    (2, "{spare},{on_port(0)}", false),
-  )
-
   with_bench(() => {
-    write_file("hub.json", "\{\"ports\":{ports},\"devices\":[{listed}]}")
-    write_file("tests/lost", "#!/bin/sh\n")
-    if is_accepted {
-      expect run_command("tests -d hub.json")
-        == CommandResult { exit_code: 1, stdout: "{lost_line("lost")}0 passed, 1 failed\n" }
-    } else {
+    spare = device_with()
+    expect run_with_devices(1, [spare, device_with(`"port": 1`), spare]) == accepted()
+
+    most = [device_with(`"port": 2`)] + List.filled(254, spare)
+    expect run_with_devices(2, most) == accepted()
+
+    for devices in [most + [spare], [spare, device_with(`"port": 0`)]] {
+      write_file("hub.json", file_with(2, devices))
       expect refusal("tests -d hub.json").starts_with("hubbench: hub.json: ")
     }
   })
 }
 
-// A device with `count` configurations. `members` come first, and each has a comma after it.
-fn device_with(members: Str, count: Size) -> Text {
-  configurations = List.filled_by(count, at => `{"descriptor": "0` + "{at + 1}\"}").join(", ")
-  "\{{members} \"descriptor\": \"aa\", \"configurations\": [{configurations}]}"
-}
-
-fn run_with_devices(ports: Int, listed: [Text]) -> CommandResult {
-  write_file("hub.json", "\{\"ports\": {ports}, \"devices\": [{listed.join(", ")}]}")
-  write_file("tests/lost", "#!/bin/sh\n")
-  run_command("tests -d hub.json")
-}
-
 test "a file may have devices that begin configured, beside others" {
   with_bench(() => {
-    ran = CommandResult { exit_code: 1, stdout: "{lost_line("lost")}0 passed, 1 failed\n" }
-    expect run_with_devices(1, [device_with(`"port": 1, "configured": 1,`, 1)]) == ran
+    expect run_with_devices(1, [device_with(`"port": 1, "configured": 1`, 1)]) == accepted()
 
     mixed = [
-      device_with(`"port": 4, "configured": 3,`, 3),
-      device_with(`"port": 1,`, 0),
-      device_with("", 1),
-      device_with(`"port": 2, "configured": 1,`, 2),
+      device_with(`"port": 4, "configured": 3`, 3),
+      device_with(`"port": 1`),
+      device_with(configurations: 1),
+      device_with(`"port": 2, "configured": 1`, 2),
     ]
-    expect run_with_devices(4, mixed) == ran
+    expect run_with_devices(4, mixed) == accepted()
 
-    nulls = [
-      device_with(`"port": 1, "configured": null,`, 0),
-      device_with(`"configured": null,`, 1),
-    ]
-    expect run_with_devices(2, nulls) == ran
+    nulls = [device_with(`"port": 1, "configured": null`), device_with(`"configured": null`, 1)]
+    expect run_with_devices(2, nulls) == accepted()
   })
 }
 
@@ -641,13 +625,13 @@ fn refused_device(at: Int, problem: Str) -> CommandResult {
 test "a file is refused if one of its devices can't begin configured as it says" {
   with_bench(() => {
     lacking = "begins configured with a configuration that it lacks"
-    two = [device_with(`"port": 1,`, 2), device_with(`"port": 2, "configured": 2,`, 1)]
+    two = [device_with(`"port": 1`, 2), device_with(`"port": 2, "configured": 2`, 1)]
     expect run_with_devices(2, two) == refused_device(1, lacking)
-    expect run_with_devices(1, [device_with(`"port": 1, "configured": 0,`, 1)])
+    expect run_with_devices(1, [device_with(`"port": 1, "configured": 0`, 1)])
       == refused_device(0, lacking)
-    expect run_with_devices(2, [device_with(`"configured": 1,`, 1)])
+    expect run_with_devices(2, [device_with(`"configured": 1`, 1)])
       == refused_device(0, "begins configured, but has no port")
-    expect run_with_devices(128, [device_with(`"port": 128, "configured": 1,`, 1)])
+    expect run_with_devices(128, [device_with(`"port": 128, "configured": 1`, 1)])
       == refused_device(
         0,
         "begins configured on a port above 127, whose number can't be its address",

@@ -1,11 +1,13 @@
+import ./samples { device_with, file_with }
+
 fn problem_with(source: Str) -> Text {
   _ = parse(source) catch e { return "{e}" }
   "none"
 }
 
-fn hub_with(devices: [Str]) -> Text { `{"ports": 2, "devices": [` + devices.join(",") + "]}" }
+fn hub_with(devices: [Str]) -> Text { file_with(2, devices) }
 
-const plain = `{"port": 1, "descriptor": "", "configurations": []}`
+const plain = device_with(`"port": 1`)
 
 test "a device is read with its configurations and endpoints" {
   layout = parse(hub_with([
@@ -59,10 +61,7 @@ test "spaces may go anywhere between bytes, and nowhere inside one" {
   expect Hex.read(text)?.bytes == if is_split { none } else { [0x12, 0xab, 0xcd] }
 }
 
-fn with_configurations(count: Size) -> Text {
-  configurations = List.filled(count, `{"descriptor": ""}`).join(",")
-  hub_with([plain.replace("[]", "[{configurations}]")])
-}
+fn with_configurations(count: Size) -> Text { hub_with([device_with(`"port": 1`, count)]) }
 
 test "a device has no more configurations than a message can name" {
   expect problem_with(with_configurations(255)) == "none"
@@ -79,7 +78,7 @@ test "a misspelled name is refused" {
   expect problem_with(hub_with([plain.replace("[]", misspelled)])).contains("endpoint")
 }
 
-const unplugged = `{"descriptor": "", "configurations": []}`
+const unplugged = device_with()
 
 test "any number of devices may have no port, and they keep their place in the file" {
   layout = parse(hub_with([unplugged, plain, unplugged, plain.replace("1", "null")]))
@@ -94,21 +93,17 @@ test "a file has no more devices than a message can name" {
 }
 
 // A hub of 255 ports, whose one device has these members and two configurations.
-fn device_with(members: Str) -> Text {
-  `{"ports": 255, "devices": [{`
-    + members
-    + `, "descriptor": "", "configurations": [{"descriptor": ""}, {"descriptor": ""}]}]}`
-}
+fn with_members(members: Str) -> Text { file_with(255, [device_with(members, 2)]) }
 
-fn problem_with_members(members: Str) -> Text { problem_with(device_with(members)) }
+fn problem_with_members(members: Str) -> Text { problem_with(with_members(members)) }
 
 test "a device may begin configured with any of its configurations, and null is the same as none" {
-  expect parse(device_with(`"port": 1, "configured": 1`)).devices[0].configured == 1
-  expect parse(device_with(`"port": 1, "configured": 2`)).devices[0].configured == 2
+  expect parse(with_members(`"port": 1, "configured": 1`)).devices[0].configured == 1
+  expect parse(with_members(`"port": 1, "configured": 2`)).devices[0].configured == 2
 
   port = each("1", "255", "null")
-  expect parse(device_with(`"configured": null, "port": ` + port))
-    == parse(device_with(`"port": ` + port))
+  expect parse(with_members(`"configured": null, "port": ` + port))
+    == parse(with_members(`"port": ` + port))
 }
 
 test "a device can't begin configured with a configuration that it lacks" {

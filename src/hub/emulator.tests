@@ -1,8 +1,7 @@
-// Ports 1 and 2 have devices, and port 3 is empty. Device 3 is unplugged.
-const devices: [u8] = embed "three_ports.json"
+import ./samples { addressed, configured, three_ports, woken }
 
 fn hub_after(messages: [Message]) -> Hub {
-  var hub = Hub(descriptors.parse(devices))
+  var hub = Hub(descriptors.parse(three_ports))
   for message in messages { _ = hub.handle(message) }
   hub
 }
@@ -11,14 +10,6 @@ fn hub_after(messages: [Message]) -> Hub {
 fn reply_to(messages: [Message]) -> Reply {
   var hub = hub_after(messages[..messages.size - 1])
   hub.handle(messages[messages.size - 1])
-}
-
-fn woken(port: u8) -> List<Message> { [:reset(port), :end_reset(port)] }
-
-fn addressed(port: u8, address: u8) -> List<Message> { woken(port) + [:set_address(port, address)] }
-
-fn configured(port: u8, address: u8) -> List<Message> {
-  addressed(port, address) + [:configure(port, 1)]
 }
 
 test "a device goes through the states in order" {
@@ -164,7 +155,7 @@ test "get_changes lists each change once, and at first the ports that began with
 
 // The device on port 1 begins in this configuration.
 fn ready_hub(configuration: Int) -> Hub {
-  var layout = descriptors.parse(devices)
+  var layout = descriptors.parse(three_ports)
   layout.devices[0].configured = configuration
   Hub(layout)
 }

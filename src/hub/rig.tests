@@ -1,7 +1,6 @@
-// Ports 1 and 2 have devices, and port 3 is empty. Device 3 is unplugged.
-const devices: [u8] = embed "three_ports.json"
+import ./samples { configured, three_ports }
 
-fn new_rig() -> Rig { Rig(descriptors.parse(devices)) }
+fn new_rig() -> Rig { Rig(descriptors.parse(three_ports)) }
 
 // Sends the messages, whether or not they stall, and returns the devices that leave after the last.
 fn Rig.send(edit self, sent: [Message]) -> List<Departure> {
@@ -19,10 +18,6 @@ fn reply_to(sent: [Message]) -> Reply {
   var rig = new_rig()
   _ = rig.send(sent[..sent.size - 1])
   rig.handle(sent.size, sent[sent.size - 1])
-}
-
-fn configured(port: u8, address: u8) -> List<Message> {
-  [:reset(port), :end_reset(port), :set_address(port, address), :configure(port, 1)]
 }
 
 test "a device that's unplugged stops answering, and frees its address" {

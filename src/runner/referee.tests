@@ -1,12 +1,7 @@
+import hub/samples { addressed, configured, one_port, three_ports }
 import ./model { Model, Outcome, Readiness, model_file }
 
-fn new_referee() -> Referee {
-  Referee(
-    descriptors.parse(
-      `{"ports": 1, "devices": [{"port": 1, "descriptor": "d1", "configurations": []}]}`
-    )
-  )
-}
+fn new_referee() -> Referee { Referee(descriptors.parse(one_port)) }
 
 fn breach_in(sent: [Message]) -> Text {
   var referee = new_referee()
@@ -52,16 +47,6 @@ test "a fault's stall is excused with or without expect_stall, which it uses up"
 test "a stalled reset isn't a reset, and a driver that goes on as if it were fails" {
   expect breach_in([:fault(1, 0x03, 1), :reset(1), :end_reset(1)])
     == "message 3 (end_reset port=1) was stalled: the port isn't in reset"
-}
-
-// Ports 1 and 2 have devices, and port 3 is empty. Device 3 is unplugged.
-const three_ports = `{"ports": 3, "devices": [`
-  + `{"port": 1, "descriptor": "d1", "configurations": []},`
-  + `{"port": 2, "descriptor": "d2", "configurations": []},`
-  + `{"descriptor": "d3", "configurations": []}]}`
-
-fn addressed(port: u8, address: u8) -> List<Message> {
-  [:reset(port), :end_reset(port), :set_address(port, address)]
 }
 
 // Whether the stall of the last message is excused, when the device on port 1 had the address 9.
@@ -251,9 +236,7 @@ test "a device that begins configured answers as if the test had enumerated it" 
   var enumerated = Referee(descriptors.parse(model_file([false, false])))
   for port in [u8(1), 2] {
     if not is_ready[port - 1] { continue }
-    for message in addressed(port, port) + [:configure(port, 1)] {
-      expect enumerated.answer(message).reply == :ack
-    }
+    for message in configured(port, port) { expect enumerated.answer(message).reply == :ack }
   }
 
   // An answer also has the reason for a stall, its excuse and the devices that left.

@@ -1,10 +1,6 @@
-fn new_session() -> Session {
-  Session(
-    descriptors.parse(
-      `{"ports": 1, "devices": [{"port": 1, "descriptor": "d1", "configurations": []}]}`
-    )
-  )
-}
+import hub/samples { one_port }
+
+fn new_session() -> Session { Session(descriptors.parse(one_port)) }
 
 const reset: [u8] = [0x03, 0, 1, 1]
 const ack: [u8] = [0x80, 0, 0]
