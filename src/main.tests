@@ -1,19 +1,21 @@
 // These tests run the real main on a simulated machine, with scripts in place of test binaries.
+// The ones here are about results, jobs and time limits. Each other subject has a file in
+// whole_runs/, which uses the helpers below.
 import exec { Exec, Script, ScriptStep }
 import file_details
 import unix { Process, SignalKind }
 import server/scenarios {
   CommandResult, HostProcess, main_host, read_file, run_command, start_command, wait, write_file,
 }
-import hub/samples { device_with, file_with, one_port }
+import hub/samples { one_port }
 
 with scenarios
 
-fn with_bench(scene: fn()) {
+pub fn with_bench(scene: fn()) {
   scenarios.run(main, autostart: false, files: [("hub.json", one_port)], scene)
 }
 
-fn add_test(name: Str, take steps: List<ScriptStep>, code: Int = 0, mode: u16 = 0o755) {
+pub fn add_test(name: Str, take steps: List<ScriptStep>, code: Int = 0, mode: u16 = 0o755) {
   write_file("tests/{name}", "")
   file_details.chmod("tests/{name}", mode) catch e { panic("{e}") }
   Exec.register("tests/{name}", Script { steps, code })
@@ -25,6 +27,22 @@ const reset: [u8] = [0x03, 0, 1, 1]
 const end_reset: [u8] = [0x04, 0, 1, 1]
 const set_address: [u8] = [0x05, 0, 2, 1, 5]
 const expect_stall: [u8] = [0x20, 0, 0]
+const count_ports: [u8] = [0x01, 0, 0]
+
+// A reply that `count_ports` gets ends with these bytes.
+const await_ports: ScriptStep = :read_until("\u{0}\u{1}\u{1}")
+
+// The result of a test that has lost its execute bit.
+pub fn lost_line(name: Str) -> Text {
+  "FAIL {name}: it couldn't be started: it has no execute bit\n"
+}
+
+// Runs a command that has to be refused, and returns what it says.
+pub fn refusal(arguments: Str) -> Text {
+  finished = run_command(arguments)
+  expect finished.exit_code == 2 and finished.stdout == ""
+  finished.stderr
+}
 
 test "a passing test gets a line and a transcript" {
   with_bench(() => {
@@ -126,191 +144,6 @@ test "a result is printed while later tests still run" {
   })
 }
 
-test "a file that isn't a program is skipped aloud, and a subfolder silently" {
-  with_bench(() => {
-    add_test("good", [])
-    write_file("tests/good.c", "")
-    write_file("tests/lib/helper", "")
-    expect run_command("tests -d hub.json") == CommandResult {
-      stdout: "PASS good (0 messages)\n1 passed, 0 failed\n",
-      stderr: "hubbench: skipping good.c, which isn't an executable file\n",
-    }
-  })
-}
-
-// The first 18 bytes of an ELF file. The last two say what kind of file it is.
-fn elf(low: u8, high: u8 = 0) -> List<u8> {
-  concat(["\u{7f}ELF", [2, 1, 1, 0, 0, 0, 0, 0, 0, 0, 0, 0], [low, high]])
-}
-
-fn lost_line(name: Str) -> Text {
-  "FAIL {name}: it couldn't be started: it has no execute bit\n"
-}
-
-fn skipped_line(name: Str) -> Text {
-  "hubbench: skipping {name}, which isn't an executable file\n"
-}
-
-test "a script that has lost its execute bit fails the run" {
-  with_bench(() => {
-    add_test("good", [])
-    write_file("tests/lost", "#!/bin/sh\nexit 1\n")
-    line = "FAIL lost: it couldn't be started: it has no execute bit\n"
-    expect run_command("tests -d hub.json") == CommandResult {
-      exit_code: 1,
-      stdout: "PASS good (0 messages)\n{line}1 passed, 1 failed\n",
-    }
-
-    expect read_file("transcripts/lost.log") == line and read_file("transcripts/lost.stderr") == ""
-  })
-}
-
-test "a folder whose only test has no execute bit exits with 1, whatever its subfolders hold" {
-  with_bench(() => {
-    write_file("tests/lost", "#!/bin/sh\nexit 0\n")
-    if each(false, true) { write_file("tests/lib/helper.sh", "#!/bin/sh\n") }
-    expect run_command("tests -d hub.json")
-      == CommandResult { exit_code: 1, stdout: "{lost_line("lost")}0 passed, 1 failed\n" }
-  })
-}
-
-test "compiled tests with no execute bit fail too, and their sources are skipped" {
-  with_bench(() => {
-    write_file("tests/reset_pie", elf(3) + [0x3e, 0])
-    write_file("tests/address", elf(2) + [0x3e, 0])
-    write_file("tests/enumerate.py", "#!/usr/bin/env python3\n")
-    write_file("tests/address.c", "#include <stdio.h>\n")
-    lines = ["address", "enumerate.py", "reset_pie"].map(name => lost_line(name)).join("")
-    expect run_command("tests -d hub.json -j 2") == CommandResult {
-      exit_code: 1,
-      stdout: "{lines}0 passed, 3 failed\n",
-      stderr: skipped_line("address.c"),
-    }
-  })
-}
-
-test "object files and core dumps aren't tests" {
-  with_bench(() => {
-    write_file("tests/address.o", elf(1) + [0x3e, 0])
-    write_file("tests/core", elf(4) + [0x3e, 0])
-    write_file("tests/address.c", "#include <stdio.h>\n")
-    expect refusal("tests -d hub.json").ends_with("hubbench: tests has no test binaries\n")
-  })
-}
-
-test "a script is known by its very first two bytes" {
-  with_bench(() => {
-    files = [
-      ("a", ""),
-      ("b", "#"),
-      ("c", "#!"),
-      ("d", " #!/bin/sh\n"),
-      ("e", "# notes\n#!/bin/sh\n"),
-    ]
-    for (name, text) in files { write_file("tests/{name}", text) }
-    expect run_command("tests -d hub.json") == CommandResult {
-      exit_code: 1,
-      stdout: "{lost_line("c")}0 passed, 1 failed\n",
-      stderr: ["a", "b", "d", "e"].map(name => skipped_line(name)).join(""),
-    }
-  })
-}
-
-test "an ELF program is known by all four bytes of its mark, and both of its kind" {
-  with_bench(() => {
-    write_file("tests/cut", elf(2)[..17])
-    write_file("tests/exact", elf(2))
-    write_file("tests/high", elf(2, 1))
-    write_file("tests/magic", elf(2)[..4])
-    write_file("tests/other", elf(2).replace("ELF", "ELG"))
-    expect run_command("tests -d hub.json") == CommandResult {
-      exit_code: 1,
-      stdout: "{lost_line("exact")}0 passed, 1 failed\n",
-      stderr: ["cut", "high", "magic", "other"].map(name => skipped_line(name)).join(""),
-    }
-  })
-}
-
-type Mark = Int where 0 <= it < 4
-type ElfKind = u8 where it <= 4
-
-type Contents =
-  | script(rest: List<u8>)
-  | source(rest: List<u8>)
-  | elf(kind: ElfKind, middle: [u8; 12], rest: List<u8>)
-  | elf_with_wrong_mark(Mark)
-
-fn Contents.bytes(self) -> List<u8> {
-  match self {
-    :script(rest) => concat(["#!", rest])
-    :source(rest) => concat(["#include", rest])
-    :elf(kind, middle, rest) => concat(["\u{7f}ELF", middle, [kind, 0], rest])
-    :elf_with_wrong_mark(at) => {
-      var bytes = elf(2)
-      bytes[at] += 1
-      bytes
-    }
-  }
-}
-
-table Rights | mode: u16 {
-  executable | 0o755
-  readable   | 0o644
-  unreadable | 0o200
-}
-
-type Entry { contents: Contents, rights: Rights, is_linked: Bool }
-type Entries = List<Entry> where it.size <= 6
-
-fn link(at: Str, to: Str) {
-  file_details.make_symlink_below(io.Folder.open_to_edit("."), at, to)
-}
-
-test "each program in a folder is run or fails the run, and no other file counts" (
-  entries: Entries,
-) {
-  with_bench(() => {
-    add_test("good", [])
-    var stdout = "PASS good (0 messages)\n", stderr = "", passed = 1, failed = 0
-    var logs = List<(Text, Text)>()
-    for at, entry in entries {
-      name = "t{at}"
-      folder = if entry.is_linked { "built" } else { "tests" }
-      write_file("{folder}/{name}", entry.contents.bytes())
-      file_details.chmod("./{folder}/{name}", entry.rights.mode) catch e { panic("{e}") }
-      if entry.is_linked {
-        link("tests/{name}", "../built/{name}") catch e { panic("{e}") }
-      }
-
-      // Any of them would pass, if it were run.
-      Exec.register("tests/{name}", Script {})
-
-      if entry.rights is :executable {
-        stdout.add("PASS {name} (0 messages)\n")
-        passed += 1
-      } else if entry.rights is :unreadable or entry.contents is :script(_) | :elf(2 | 3, _, _) {
-        stdout.add(lost_line(name))
-        failed += 1
-        logs.push((name, lost_line(name)))
-        for extension in ["log", "stderr"] { write_file("transcripts/{name}.{extension}", "stale") }
-      } else {
-        stderr.add(skipped_line(name))
-      }
-    }
-
-    expect run_command("tests -d hub.json -j 2") == CommandResult {
-      exit_code: if failed == 0 { 0 } else { 1 },
-      stdout: "{stdout}{passed} passed, {failed} failed\n",
-      stderr,
-    }
-
-    for (name, line) in logs {
-      expect read_file("transcripts/{name}.log") == line
-      expect read_file("transcripts/{name}.stderr") == ""
-    }
-  })
-}
-
 test "a test with no execute bit waits its turn, and a signal before then keeps it waiting" {
   with_bench(() => {
     for name in ["a", "c"] { write_file("tests/{name}", "#!/bin/sh\n") }
@@ -325,18 +158,6 @@ test "a test with no execute bit waits its turn, and a signal before then keeps 
   })
 }
 
-test "a test that's found with no execute bit isn't run, even if it has one by its turn" {
-  with_bench(() => {
-    add_test("a", [:sleep(2s)])
-    write_file("tests/b", "#!/bin/sh\n")
-    process = start_command("tests -d hub.json -j 1")
-    wait(1s)
-    add_test("b", [])
-    expect process.wait_for_exit(1m) == 1
-    expect process.stdout() == "PASS a (0 messages)\n{lost_line("b")}1 passed, 1 failed\n"
-  })
-}
-
 test "a missing execute bit is still named if the transcript can't be written" {
   with_bench(() => {
     write_file("tests/a", "#!/bin/sh\n")
@@ -346,27 +167,6 @@ test "a missing execute bit is still named if the transcript can't be written" {
         + "its transcript couldn't be written: it's a folder",
       "0 passed, 1 failed",
     ]
-  })
-}
-
-test "a file that anyone may execute gets a result, even if its name is hidden" {
-  with_bench(() => {
-    add_test("good", [])
-    add_test(".odd", [], code: 3, mode: each(0o700, 0o500, 0o100, 0o610, 0o601))
-    expect run_command("tests -d hub.json") == CommandResult {
-      exit_code: 1,
-      stdout: "FAIL .odd: it exited with code 3\nPASS good (0 messages)\n1 passed, 1 failed\n",
-    }
-  })
-}
-
-test "a file that can't be looked at gets a result, and so do the others" {
-  with_bench(() => {
-    for name in ["a", "b"] { add_test(name, [], code: 3) }
-    main_host().edit_disk(disk => { disk.denied = ["tests/a"] })
-    finished = run_command("tests -d hub.json")
-    expect finished.exit_code == 1 and finished.stdout.starts_with("FAIL a: ")
-    expect finished.stdout.ends_with("FAIL b: it exited with code 3\n0 passed, 2 failed\n")
   })
 }
 
@@ -552,105 +352,6 @@ test "all that a test logs is kept, whatever it has sent and however it ends" {
   })
 }
 
-fn refusal(arguments: Str) -> Text {
-  finished = run_command(arguments)
-  expect finished.exit_code == 2 and finished.stdout == ""
-  finished.stderr
-}
-
-test "a run that can't begin exits with 2, and says why" {
-  with_bench(() => {
-    add_test("good", [])
-    write_file("bad.json", `{"ports": 0, "devices": []}`)
-    write_file("empty/lib/helper", "")
-    expect refusal("tests -d lost.json") == "hubbench: lost.json: no such file or folder\n"
-    expect refusal("tests -d bad.json").starts_with(`hubbench: bad.json: "ports": must be`)
-    expect refusal("empty -d hub.json") == "hubbench: empty has no test binaries\n"
-    for folder in ["tests", "./tests/", "empty/../tests"] {
-      expect refusal("tests -d hub.json --transcripts {folder}").contains("can't go in the folder")
-    }
-
-    expect refusal("tests -d hub.json -j 0").contains("--jobs")
-    expect refusal("tests -d hub.json --timeout 0s").contains("--timeout")
-  })
-}
-
-fn run_with_devices(ports: Int, devices: [Str]) -> CommandResult {
-  write_file("hub.json", file_with(ports, devices))
-  write_file("tests/lost", "#!/bin/sh\n")
-  run_command("tests -d hub.json")
-}
-
-// What `run_with_devices` gives if the file is accepted.
-fn accepted() -> CommandResult {
-  CommandResult { exit_code: 1, stdout: "{lost_line("lost")}0 passed, 1 failed\n" }
-}
-
-test "a file may have unplugged devices, up to 255 in all, but none on port 0" {
-  with_bench(() => {
-    spare = device_with()
-    expect run_with_devices(1, [spare, device_with(`"port": 1`), spare]) == accepted()
-
-    most = [device_with(`"port": 2`)] + List.filled(254, spare)
-    expect run_with_devices(2, most) == accepted()
-
-    for devices in [most + [spare], [spare, device_with(`"port": 0`)]] {
-      write_file("hub.json", file_with(2, devices))
-      expect refusal("tests -d hub.json").starts_with("hubbench: hub.json: ")
-    }
-  })
-}
-
-test "a file may have devices that begin configured, beside others" {
-  with_bench(() => {
-    expect run_with_devices(1, [device_with(`"port": 1, "configured": 1`, 1)]) == accepted()
-
-    mixed = [
-      device_with(`"port": 4, "configured": 3`, 3),
-      device_with(`"port": 1`),
-      device_with(configurations: 1),
-      device_with(`"port": 2, "configured": 1`, 2),
-    ]
-    expect run_with_devices(4, mixed) == accepted()
-
-    nulls = [device_with(`"port": 1, "configured": null`), device_with(`"configured": null`, 1)]
-    expect run_with_devices(2, nulls) == accepted()
-  })
-}
-
-fn refused_device(at: Int, problem: Str) -> CommandResult {
-  CommandResult { exit_code: 2, stderr: "hubbench: hub.json: \"devices[{at}]\": {problem}\n" }
-}
-
-test "a file is refused if one of its devices can't begin configured as it says" {
-  with_bench(() => {
-    lacking = "begins configured with a configuration that it lacks"
-    two = [device_with(`"port": 1`, 2), device_with(`"port": 2, "configured": 2`, 1)]
-    expect run_with_devices(2, two) == refused_device(1, lacking)
-    expect run_with_devices(1, [device_with(`"port": 1, "configured": 0`, 1)])
-      == refused_device(0, lacking)
-    expect run_with_devices(2, [device_with(`"configured": 1`, 1)])
-      == refused_device(0, "begins configured, but has no port")
-    expect run_with_devices(128, [device_with(`"port": 128, "configured": 1`, 1)])
-      == refused_device(
-        0,
-        "begins configured on a port above 127, whose number can't be its address",
-      )
-    expect read_file("transcripts/lost.log") is none
-  })
-}
-
-test "two runs can't share a folder of transcripts" {
-  with_bench(() => {
-    add_test("slow", [:sleep(5s)])
-    first = start_command("tests -d hub.json")
-    wait(1s)
-    expect refusal("tests -d hub.json") == "hubbench: another run is writing to transcripts\n"
-    expect run_command("tests -d hub.json --transcripts other").exit_code == 0
-    expect first.wait_for_exit(1m) == 0
-  })
-}
-
 test "a burst of messages is answered over many turns, and none is lost" {
   with_bench(() => {
     burst = concat(List.filled(100, reset))
@@ -718,11 +419,6 @@ test "whatever fails, each test gets one result, and a pass has its whole transc
     }
   })
 }
-
-const count_ports: [u8] = [0x01, 0, 0]
-
-// A reply that `count_ports` gets ends with these bytes.
-const await_ports: ScriptStep = :read_until("\u{0}\u{1}\u{1}")
 
 // Calls on the file wait until the time is over, as they do while a huge one is being emptied.
 fn stall(path: Str, time: Duration) {
