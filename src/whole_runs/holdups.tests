@@ -71,18 +71,27 @@ pub fn start_timed(tests: TimedTests, jobs: Int) -> HostProcess {
   start_command("tests -d hub.json --timeout 1s -j {jobs}")
 }
 
+// How far into the run a holdup begins, in steps of 20 ms.
+type Delay = Int where 0 <= it <= 30
+
+// Runs the tests, and returns the lines that are printed. The holdup begins after `delay`, or with
+// none, before the bench has done anything.
+fn run_held_up(tests: TimedTests, jobs: Int, holdup: Holdup, delay: Delay?) -> List<Text> {
+  process = start_timed(tests, jobs)
+  if delay is some(steps) { wait(10ms + 20ms * steps) }
+  hold_up(holdup.path(tests), 100ms * holdup.tenths)
+  _ = process.wait_for_exit(1m)
+  process.stdout().lines().map(line => copy line)
+}
+
 test "each test gets its own result, however slow the last run's transcripts are to replace" (
   tests: TimedTests,
   jobs: FewJobs,
   holdup: Holdup,
 ) {
   with_bench(() => {
-    process = start_timed(tests, jobs)
-    hold_up(holdup.path(tests), 100ms * holdup.tenths)
-    _ = process.wait_for_exit(1m)
-    for at, timed in tests {
-      expect process.stdout().lines()[at] == timed.line_alone("t{at}")
-    }
+    lines = run_held_up(tests, jobs, holdup, none)
+    for at, timed in tests { expect lines[at] == timed.line_alone("t{at}") }
   })
 }
 
@@ -90,17 +99,12 @@ test "a late test never passes, whenever the bench is held up and for however lo
   tests: TimedTests,
   jobs: FewJobs,
   holdup: Holdup,
-  tenths_before: Tenths,
+  delay: Delay,
 ) {
   with_bench(() => {
-    process = start_timed(tests, jobs)
-    wait(10ms + 20ms * tenths_before)
-    hold_up(holdup.path(tests), 100ms * holdup.tenths)
-    _ = process.wait_for_exit(1m)
+    lines = run_held_up(tests, jobs, holdup, delay)
     for at, timed in tests {
-      if timed.is_late() {
-        expect process.stdout().lines()[at] == "FAIL t{at}: it timed out"
-      }
+      if timed.is_late() { expect lines[at] == "FAIL t{at}: it timed out" }
     }
   })
 }
@@ -109,17 +113,12 @@ test "whatever the bench is held up by for one test, the others get their own re
   tests: TimedTests,
   jobs: FewJobs,
   holdup: Holdup,
-  tenths_before: Tenths,
+  delay: Delay,
 ) {
   with_bench(() => {
-    process = start_timed(tests, jobs)
-    wait(10ms + 20ms * tenths_before)
-    hold_up(holdup.path(tests), 100ms * holdup.tenths)
-    _ = process.wait_for_exit(1m)
+    lines = run_held_up(tests, jobs, holdup, delay)
     for at, timed in tests {
-      if at != holdup.test_among(tests) {
-        expect process.stdout().lines()[at] == timed.line_alone("t{at}")
-      }
+      if at != holdup.test_among(tests) { expect lines[at] == timed.line_alone("t{at}") }
     }
   })
 }
