@@ -89,6 +89,15 @@ test "each way to fail gives one line, in the order of the names" {
   })
 }
 
+test "names are ordered by their bytes" {
+  with_bench(() => {
+    for name in ["a2", "a10", "_x", "B"] { write_file("tests/{name}", "#!/bin/sh\n") }
+    lines = ["B", "_x", "a10", "a2"].map(name => lost_line(name)).join("")
+    expect run_command("tests -d hub.json -j 4")
+      == CommandResult { exit_code: 1, stdout: "{lines}0 passed, 4 failed\n" }
+  })
+}
+
 test "tests run side by side, up to --jobs, and can all take the same address" {
   with_bench(() => {
     for number in 0..6 {

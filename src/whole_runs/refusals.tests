@@ -44,6 +44,15 @@ fn accepted() -> CommandResult {
   CommandResult { exit_code: 1, stdout: "{lost_line("lost")}0 passed, 1 failed\n" }
 }
 
+test "a file is refused if a descriptor has a byte of one digit" {
+  with_bench(() => {
+    device = `{"port": 1, "descriptor": "12 3 4", "configurations": []}`
+    finished = run_with_devices(1, [device])
+    expect finished.exit_code == 2 and finished.stdout == ""
+    expect finished.stderr.starts_with(`hubbench: hub.json: "devices[0].descriptor": `)
+  })
+}
+
 test "a file may have unplugged devices, up to 255 in all, but none on port 0" {
   with_bench(() => {
     spare = device_with()

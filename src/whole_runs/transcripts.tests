@@ -1,5 +1,6 @@
 // What a test's two files hold, and what happens when they can't be written.
 import exec { ScriptStep }
+import io
 import server/scenarios {
   CommandResult, main_host, read_file, run_command, start_command, wait, write_file,
 }
@@ -48,6 +49,16 @@ test "all that a test logs is kept, whatever it has sent and however it ends" {
     add_test("a", steps, code)
     _ = run_command("tests -d hub.json")
     expect read_file("transcripts/a.stderr") == "before\nat once\nlater\n"
+  })
+}
+
+test "the folder for --transcripts is made, with those above it, and the default one isn't" {
+  with_bench(() => {
+    write_file("tests/lost", "#!/bin/sh\n")
+    expect run_command("tests -d hub.json --transcripts out/nightly/1")
+      == CommandResult { exit_code: 1, stdout: "{lost_line("lost")}0 passed, 1 failed\n" }
+    expect read_file("out/nightly/1/lost.log") == lost_line("lost")
+    expect io.exists("out") and not io.exists("transcripts")
   })
 }
 
@@ -125,6 +136,20 @@ test "a missing execute bit is still named if the transcript can't be written" {
         + "its transcript couldn't be written: it's a folder",
       "0 passed, 1 failed",
     ]
+  })
+}
+
+test "a name of 248 bytes leaves room for its transcript's names, and one of 249 doesn't" {
+  with_bench(() => {
+    (longest, too_long) = ("a".repeat(248), "b".repeat(249))
+    for name in [longest, too_long] { write_file("tests/{name}", "#!/bin/sh\n") }
+    expect run_command("tests -d hub.json") == CommandResult {
+      exit_code: 1,
+      stdout: lost_line(longest)
+        + "FAIL {too_long}: it couldn't be started: it has no execute bit; "
+        + "its transcript couldn't be written: the path or the operation is invalid\n"
+        + "0 passed, 2 failed\n",
+    }
   })
 }
 
