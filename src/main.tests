@@ -151,7 +151,7 @@ test "a result is printed while later tests still run" {
   })
 }
 
-test "a burst of messages is answered over many turns, and none is lost" {
+test "a burst of messages is answered in many batches, and none is lost" {
   with_bench(() => {
     burst = concat(List.filled(100, reset))
     add_test("burst", [send(burst), :sleep(1s), send(burst), send(set_address)])

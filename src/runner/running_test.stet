@@ -1,4 +1,7 @@
 // One test's process, wired to a hub of its own, from its start to its end.
+//
+// The bench attends to it in *steps*. Each waits for news of the test, and then answers at most one
+// *batch* of its messages. The test's stage says what a step waits for, and what it does.
 import children { Children }
 import exec { Exec }
 import net { Net }
@@ -12,7 +15,7 @@ import ./transcript { Transcript }
 
 // A test that floods its hub gets only this many answers before the bench looks at its process, and
 // at any other test on the same thread.
-const messages_per_turn = 16
+const messages_per_batch = 16
 
 const max_queued_reply_bytes = 64 << 10
 const max_read_bytes = 64 << 10
@@ -35,8 +38,30 @@ pub type RunningTest {
   limit: TimeLimit,
   // Replies that there's no room for until the test reads its earlier ones.
   unsent: List<u8> = [],
-  // It's set once the process has ended, but the messages that it left still have to take turns.
+  // It's set once the process has ended, though the messages that it left still have to be judged.
   status: exec.ExitStatus? = none,
+}
+
+// A test begins in `listening`, and moves among the first three stages as it talks to its hub. From
+// there it goes to `silent` if it closes its output, or to `draining` if it ends. A test that has
+// ended goes back to `answering` for any messages that it left, and is then `over`.
+type Stage =
+  | listening  // All that it has sent is answered, and it may send more.
+  | answering  // Messages are waiting for their answers.
+  | blocked    // There's no room for its replies until it reads the earlier ones.
+  | silent     // It's still running, but can send no more.
+  | draining   // It has ended, but its output hasn't been read to the end.
+  | over       // It has ended, and all that it sent is answered.
+
+fn RunningTest.stage(self) -> Stage {
+  if not @unsent.is_empty() { return :blocked }
+  if @session.has_backlog { return :answering }
+  match (@status, @output) {
+    (none, some(_)) => :listening
+    (none, none) => :silent
+    (some(_), some(_)) => :draining
+    (some(_), none) => :over
+  }
 }
 
 pub fn RunningTest.start(command: exec.Command, layout: Layout, timeout: Duration) -> RunningTest {
@@ -73,45 +98,53 @@ fn start_process(command: exec.Command) -> (exec.StartResult, net.Conn?) {
 pub fn RunningTest.run(edit self, name: Str, edit transcript: Transcript) -> TestResult {
   claim result.name == name
 
-  while not @is_over() and not tasks.is_canceled() { @round(edit transcript) }
-  @process.stop(the_test)
-  tasks.uncanceled(forever, () => {
-    while not @is_over() { @round(edit transcript) }
-  })
+  @attend(edit transcript)
+  if @stage() is not :over {
+    // The task was canceled. The test may have ended already, and only have messages left.
+    if @status is none { @process.stop(the_test) }
+    tasks.uncanceled(forever, () => @attend(edit transcript))
+  }
 
   @finish(name, @status else panic("it's over"), edit transcript)
 }
 
-fn RunningTest.is_over(self) -> Bool {
-  @status is not none and @output is none and not @session.has_backlog
+// Returns when the test is over, or the task is canceled.
+fn RunningTest.attend(edit self, edit transcript: Transcript) {
+  while @stage() is not :over and not tasks.is_canceled() { @step(edit transcript) }
 }
 
-fn RunningTest.is_ready(self) -> Bool { @session.has_backlog and @unsent.is_empty() }
-
-// A test that gets ahead of its hub blocks, rather than filling the bench's memory.
-fn RunningTest.has_caught_up(self) -> Bool { not @session.has_backlog and @unsent.is_empty() }
-
-fn RunningTest.round(edit self, edit transcript: Transcript) {
+// Each part of a step may change the stage, so the next part asks for it again.
+fn RunningTest.step(edit self, edit transcript: Transcript) {
   @wait()
   @handle_events(edit transcript)
-  if @has_caught_up() { @read_output() }
-  @take_turn()
-  if @output is none and not @session.has_backlog { @session.end_output() }
+
+  // Nothing is read in the other stages, so a test that gets ahead of its hub has to wait, and
+  // can't fill the bench's memory.
+  if @stage() is :listening | :draining { @read_output() }
+  @answer_batch()
+  if @stage() is :silent | :over { @session.end_output() }
   transcript.record(@session.take_transcript())
 
   // A test that's waiting for a reply sees its input end, and so needn't wait for its timeout.
-  if @session.is_garbled and @unsent.is_empty() { @process.close(the_test) }
+  if @session.is_garbled and @stage() is not :blocked { @process.close(the_test) }
 }
 
-// Waits for news of the test, or only looks for some if there's work to get back to.
+// `process` only writes the replies, and only enforces the time limit, while it's waited on. So
+// every stage does that, however briefly.
 fn RunningTest.wait(edit self) {
-  if @is_ready() or @status is not none {
-    _ = tasks.yield_now()
-    tasks.limit_waits(0s, () => @process.wait())
-  } else if @has_caught_up() and @output?.id() is some(output) {
-    tasks.cancel_when(() => @process.wait(), () => { _ = Net.wait_for_any([output], []) })
-  } else {
-    @process.wait()
+  match @stage() {
+    // There's work in hand, so this only looks. A process that has ended would never wake it.
+    :answering | :draining | :over => {
+      _ = tasks.yield_now()
+      tasks.limit_waits(0s, () => @process.wait())
+    }
+    // A message may come, which `process` doesn't watch for.
+    :listening => {
+      output = @output?.id() else panic("it's listening")
+      tasks.cancel_when(() => @process.wait(), () => { _ = Net.wait_for_any([output], []) })
+    }
+    // The output won't be read now. Any bytes in it would end each wait at once, for nothing.
+    :blocked | :silent => @process.wait()
   }
 }
 
@@ -123,8 +156,8 @@ fn RunningTest.handle_events(edit self, edit transcript: Transcript) {
       :writable(_) => @send()
       :exited(_, outcome) => {
         @status = @limit.judge(outcome.status)
-        @unsent.clear()
-        @leave_output_if_held()
+        @unsent.clear()  // Nobody is left to read them.
+        @close_output_if_outlived()
       }
     }
   }
@@ -141,16 +174,18 @@ fn RunningTest.read_output(edit self) {
   }
 }
 
-// If a test kills its parent, its helpers can outlive it, and might write forever.
-fn RunningTest.leave_output_if_held(edit self) {
+// Call this when the test has ended, which usually ends its output too. But if it killed its
+// parent, a helper can outlive it and keep the output open forever. So if that doesn't end soon,
+// this takes one last read and closes it.
+fn RunningTest.close_output_if_outlived(edit self) {
   output = @output?.id() else return
   if tasks.uncanceled(max_time_to_close, () => Net.wait_for_close(output)) is :closed { return }
   @read_output()
   @output = none
 }
 
-fn RunningTest.take_turn(edit self) {
-  // What's offered to the test is the replies of this turn, and those of the last aren't dropped.
+fn RunningTest.answer_batch(edit self) {
+  // What's offered to the test is the replies of this batch, and those of the last aren't dropped.
   claim every Children<Int>.send(_, to, bytes) returned _ {
     to == the_test
       and stream_of(@session.referee.replies) == stream_of(old @session.referee.replies) + bytes
@@ -162,8 +197,8 @@ fn RunningTest.take_turn(edit self) {
     identical(self, old self)
   }
 
-  if not @is_ready() { return }
-  @unsent = @session.serve(messages_per_turn)
+  if @stage() is not :answering { return }
+  @unsent = @session.serve(messages_per_batch)
   @send()
 }
 

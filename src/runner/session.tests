@@ -184,12 +184,12 @@ fn encode(message: Message) -> List<u8> {
 test "each message and its reply are in the transcript once, in order" (
   sent: List<Message>,
   size: u8,
-  turn: SmallByte,
+  batch: SmallByte,
 ) {
   var session = new_session(), transcript = ""
   for chunk in sent.flat_map(encode).chunks(Int(size) + 1) {
     session.receive(chunk)
-    _ = session.serve(turn)
+    _ = session.serve(batch)
     transcript.add(session.take_transcript())
   }
 
