@@ -10,6 +10,7 @@ import system
 import tasks
 import unix { Process }
 import hub/descriptors { Layout }
+import ./pauses { is_canceled_by_now, let_other_tasks_run }
 import ./results { TestResult }
 import ./running_test { RunningTest }
 import ./scoreboard { Scoreboard }
@@ -32,7 +33,7 @@ locked port Starts = semaphore.Semaphore
 const files_per_job = 11
 const spare_files = 32
 
-// A test's key is its position in the suite.
+// A test's index is its position in the suite.
 locked port Board = Scoreboard { start_next, finish, can_report, report_next }
 
 const result_kept = tasks.Notify.new()
@@ -42,10 +43,10 @@ const result_kept = tasks.Notify.new()
 pub fn run(plan: Plan, report: concurrent fn(TestResult) fails io.Error) -> Size {
   claim if succeeds { deliver.calls.size == plan.suite.tests.size }
 
-  // The scoreboard gives back what it was given, in the order of the keys. So each result is
+  // The scoreboard gives back what it was given, in the order of the indexes. So each result is
   // reported under its own test's name, and one that has lost its execute bit can't pass.
-  claim before Board.finish(key, outcome) {
-    plan.suite.tests.get(key) is some(test)
+  claim before Board.finish(index, outcome) {
+    plan.suite.tests.get(index) is some(test)
       and outcome.name == test.name
       and (outcome.ending is not :ran(_) or not test.lacks_execute_bit)
   }
@@ -70,7 +71,7 @@ pub fn run(plan: Plan, report: concurrent fn(TestResult) fails io.Error) -> Size
 // This comes before any test's clock starts, so that no test pays for what the last run left.
 fn discard_last_run(plan: Plan) {
   for test in plan.suite.tests {
-    if not tasks.yield_now() { return }
+    if is_canceled_by_now() { return }
     Transcript.discard(plan.transcripts, test.name)
   }
 }
@@ -101,60 +102,68 @@ fn run_tests(plan: Plan, jobs: Size) {
 fn pass_over_rest(plan: Plan) {
   claim before Board.finish(_, outcome) { outcome.ending is :not_run }
 
-  while Board.start_next() is some(key) {
-    name = plan.suite.tests[key].name
+  // The jobs have all ended, so there's room, and none means that no test is left.
+  while Board.start_next() is some(index) {
+    name = plan.suite.tests[index].name
     var transcript = Transcript(plan.transcripts, name)
-    keep(key, transcript.conclude(TestResult { name, ending: :not_run }))
-    _ = tasks.yield_now()
+    keep(index, conclude_not_run(name, edit transcript))
+
+    // The results are printed by another task on this thread.
+    let_other_tasks_run()
   }
 }
 
 fn run_job(plan: Plan) {
   // Tests that end without a process never wait, and mustn't keep a cancel unnoticed.
-  while tasks.yield_now() and run_next(plan) {}
+  while not is_canceled_by_now() and run_next(plan) {}
 }
 
-// Returns false if no test is waiting.
+// Returns false if no test is waiting. The scoreboard would also give none if it had no room, but
+// it has room for a test from every job, and this job's last one has finished.
 fn run_next(plan: Plan) -> Bool {
   // A test is started only when the scoreboard says so, which it does once.
   claim run_test.calls.size <= 1
-  claim before run_test(_, key) { last Board.start_next returned some(key) }
+  claim before run_test(_, index) { last Board.start_next returned some(index) }
   claim never uses exec.start except [run_test]
 
   // What's kept is the very result that the test ended with.
-  claim before Board.finish(key, outcome) { run_test(_, key) returned outcome }
+  claim before Board.finish(index, outcome) { run_test(_, index) returned outcome }
 
-  key = Board.start_next() else return false
-  keep(key, run_test(plan, key))
+  index = Board.start_next() else return false
+  keep(index, run_test(plan, index))
   true
 }
 
-fn run_test(plan: Plan, key: Size) -> TestResult {
-  claim result.name == plan.suite.tests[key].name
+fn run_test(plan: Plan, index: Size) -> TestResult {
+  claim result.name == plan.suite.tests[index].name
   claim exec.start.calls.size <= 1
-  claim before Suite.command(_, named) { named == plan.suite.tests[key].name }
-  claim if plan.suite.tests[key].lacks_execute_bit {
+  claim before Suite.command(_, named) { named == plan.suite.tests[index].name }
+  claim if plan.suite.tests[index].lacks_execute_bit {
     exec.start never called and result.ending is not :ran(_)
   }
 
   // No test passes without running.
   claim result.ending is not :ran(_) or RunningTest.finish returned result
 
-  Test { name, lacks_execute_bit } = plan.suite.tests[key]
+  Test { name, lacks_execute_bit } = plan.suite.tests[index]
   var transcript = Transcript(plan.transcripts, name)
   if lacks_execute_bit {
     return transcript.conclude(TestResult { name, ending: :no_execute_bit })
   }
 
   started = if transcript.failure() is none { start(plan, name) } else { none }
-  var running = started else return transcript.conclude(TestResult { name, ending: :not_run })
+  var running = started else return conclude_not_run(name, edit transcript)
   running.run(name, edit transcript)
+}
+
+fn conclude_not_run(name: Str, edit transcript: Transcript) -> TestResult {
+  transcript.conclude(TestResult { name, ending: :not_run })
 }
 
 // Returns none if a cancel comes first.
 fn start(plan: Plan, name: Str) -> RunningTest? {
-  // One that came while the transcript was being opened hasn't been noticed yet.
-  _ = tasks.yield_now()
+  // One may have come while the transcript was being opened.
+  if is_canceled_by_now() { return none }
   semaphore.with_permit(
     Starts,
     () => RunningTest.start(plan.suite.command(name), plan.layout, plan.timeout),
@@ -163,8 +172,8 @@ fn start(plan: Plan, name: Str) -> RunningTest? {
   }
 }
 
-fn keep(key: Size, take outcome: TestResult) {
-  Board.finish(key, outcome)
+fn keep(index: Size, take outcome: TestResult) {
+  Board.finish(index, outcome)
   result_kept.wake_all()
 }
 

@@ -8,6 +8,7 @@ import net { Net }
 import tasks
 import hub/descriptors { Layout }
 import wire/replies { stream_of }
+import ./pauses { let_other_tasks_run }
 import ./results { TestResult }
 import ./session { Session }
 import ./time_limit { TimeLimit }
@@ -135,7 +136,7 @@ fn RunningTest.wait(edit self) {
   match @stage() {
     // There's work in hand, so this only looks. A process that has ended would never wake it.
     :answering | :draining | :over => {
-      _ = tasks.yield_now()
+      let_other_tasks_run()
       tasks.limit_waits(0s, () => @process.wait())
     }
     // A message may come, which `process` doesn't watch for.

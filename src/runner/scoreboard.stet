@@ -1,4 +1,4 @@
-// Which test starts next, and whose result is reported next. A test is known by its position.
+// Which test starts next, and whose result is reported next. A test is known by its index.
 import ./results { TestResult }
 
 pub type Slot = waiting | running | done(TestResult)
@@ -28,6 +28,7 @@ pub fn Scoreboard.new(test_count: Size, max_running: Size) -> Scoreboard {
 
 pub fn Scoreboard.can_start(self) -> Bool { @started < @slots.size and @running < @max_running }
 
+// Returns none if no test is waiting, and also if as many are running as there's room for.
 pub fn Scoreboard.start_next(edit self) -> Size? {
   // Each test is started once, and none is kept waiting while there's room.
   claim if result is some(index) {

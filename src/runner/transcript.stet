@@ -67,8 +67,11 @@ pub fn Transcript.failure(self) -> Text? {
 pub fn Transcript.conclude(edit self, take outcome: TestResult) -> TestResult {
   claim result == TestResult { ..old outcome, transcript_error: @failure() }
 
+  // The line in the log has to name any failure so far, such as that of the other file.
   outcome.transcript_error = @failure()
   @record("{outcome.line()}\n")
+
+  // Writing that line can fail too.
   outcome.transcript_error = @failure()
   outcome
 }
