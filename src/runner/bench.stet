@@ -2,14 +2,13 @@
 // test waits while the bench starts, answers or records another.
 pub module
 
-import cores
 import exec
 import io
 import semaphore
 import system
 import tasks
-import unix { Process }
 import hub/descriptors { Layout }
+import ./jobs
 import ./pauses { is_canceled_by_now, let_other_tasks_run }
 import ./results { TestResult }
 import ./running_test { RunningTest }
@@ -19,19 +18,11 @@ import ./transcript { Transcript }
 
 pub data Plan { suite: Suite, layout: Layout, transcripts: Path, jobs: Size, timeout: Duration }
 
-// Stet allows this many besides the main one. Any more jobs than that share them.
-const max_threads = 255
-
 // A start keeps a CPU busy for a millisecond or two. Hundreds at once would overload the machine,
 // and use up the time of the tests that are starting.
 const max_starts_at_once = 2
 
 locked port Starts = semaphore.Semaphore
-
-// A job's thread takes two, and its test nine: its pipes, its transcript's files, and handles on
-// its processes. A start needs a few more, which come out of the spare ones.
-const files_per_job = 11
-const spare_files = 32
 
 // A test's index is its position in the suite.
 locked port Board = Scoreboard { start_next, finish, can_report, report_next }
@@ -57,10 +48,10 @@ pub fn run(plan: Plan, report: concurrent fn(TestResult) fails io.Error) -> Size
 
   discard_last_run(plan)
   test_count = plan.suite.tests.size
-  jobs = jobs_that_fit(plan.jobs)
-  with Board = Scoreboard(test_count, jobs), Starts = semaphore.Semaphore(max_starts_at_once) {
+  job_count = jobs.count_that_fits(plan.jobs)
+  with Board = Scoreboard(test_count, job_count), Starts = semaphore.Semaphore(max_starts_at_once) {
     (_, passed) = tasks.all(
-      () => run_tests(plan, jobs),
+      () => run_tests(plan, job_count),
       () => tasks.uncanceled(forever, () => report_results(test_count, report)),
     )
 
@@ -76,25 +67,8 @@ fn discard_last_run(plan: Plan) {
   }
 }
 
-// A test shouldn't fail to start just because the others have used up the bench's open files.
-fn jobs_that_fit(wanted: Size) -> Size {
-  :ok(max_files, _) = Process.resource_limit(:files) else return wanted
-  if max_files == unix.unlimited { return wanted }
-
-  // The bench may have inherited any number of them. Without /proc, it has to hope for few.
-  already_open = io.list_names("/proc/self/fd").size catch _ { 0 }
-  min(wanted, max((max_files - already_open - spare_files) / files_per_job, 1))
-}
-
-fn run_tests(plan: Plan, jobs: Size) {
-  // Core 0 gets no job, so that it's always free to print results and to notice signals.
-  threads = min(jobs, max_threads)
-  cores.each(1 + threads, core => {
-    if core > 0 {
-      tasks.each_index((jobs - core) / threads + 1, _ => run_job(plan))
-    }
-  })
-
+fn run_tests(plan: Plan, job_count: Size) {
+  jobs.run_on_threads(job_count, () => run_job(plan))
   tasks.uncanceled(forever, () => pass_over_rest(plan))
 }
 
