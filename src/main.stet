@@ -9,7 +9,8 @@ import system
 import tasks
 import unix { Process }
 import hub/descriptors
-import runner/bench { Plan }
+import runner/bench
+import runner/plan { Plan }
 import runner/suite
 import runner/time_limit
 

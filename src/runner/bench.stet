@@ -5,29 +5,15 @@ pub module
 import exec
 import io
 import semaphore
-import system
 import tasks
-import hub/descriptors { Layout }
 import ./jobs
+import ./one_test { Starts, max_starts_at_once, pass_over, run_test }
 import ./pauses { is_canceled_by_now, let_other_tasks_run }
+import ./plan { Plan }
+import ./reporting { deliver, keep, report_results }
 import ./results { TestResult }
-import ./running_test { RunningTest }
-import ./scoreboard { Scoreboard }
-import ./suite { Suite, Test }
+import ./scoreboard { Board, Scoreboard }
 import ./transcript { Transcript }
-
-pub data Plan { suite: Suite, layout: Layout, transcripts: Path, jobs: Size, timeout: Duration }
-
-// A start keeps a CPU busy for a millisecond or two. Hundreds at once would overload the machine,
-// and use up the time of the tests that are starting.
-const max_starts_at_once = 2
-
-locked port Starts = semaphore.Semaphore
-
-// A test's index is its position in the suite.
-locked port Board = Scoreboard { start_next, finish, can_report, report_next }
-
-const result_kept = tasks.Notify.new()
 
 // Calls `report` once for each test, in the suite's order, even if the task is canceled. If it
 // fails, the tests are canceled. Returns how many tests passed. Call this in main's own task.
@@ -78,9 +64,7 @@ fn pass_over_rest(plan: Plan) {
 
   // The jobs have all ended, so there's room, and none means that no test is left.
   while Board.start_next() is some(index) {
-    name = plan.suite.tests[index].name
-    var transcript = Transcript(plan.transcripts, name)
-    keep(index, conclude_not_run(name, edit transcript))
+    keep(index, pass_over(plan, index))
 
     // The results are printed by another task on this thread.
     let_other_tasks_run()
@@ -107,69 +91,3 @@ fn run_next(plan: Plan) -> Bool {
   keep(index, run_test(plan, index))
   true
 }
-
-fn run_test(plan: Plan, index: Size) -> TestResult {
-  claim result.name == plan.suite.tests[index].name
-  claim exec.start.calls.size <= 1
-  claim before Suite.command(_, named) { named == plan.suite.tests[index].name }
-  claim if plan.suite.tests[index].lacks_execute_bit {
-    exec.start never called and result.ending is not :ran(_)
-  }
-
-  // No test passes without running.
-  claim result.ending is not :ran(_) or RunningTest.finish returned result
-
-  Test { name, lacks_execute_bit } = plan.suite.tests[index]
-  var transcript = Transcript(plan.transcripts, name)
-  if lacks_execute_bit {
-    return transcript.conclude(TestResult { name, ending: :no_execute_bit })
-  }
-
-  started = if transcript.failure() is none { start(plan, name) } else { none }
-  var running = started else return conclude_not_run(name, edit transcript)
-  running.run(name, edit transcript)
-}
-
-fn conclude_not_run(name: Str, edit transcript: Transcript) -> TestResult {
-  transcript.conclude(TestResult { name, ending: :not_run })
-}
-
-// Returns none if a cancel comes first.
-fn start(plan: Plan, name: Str) -> RunningTest? {
-  // One may have come while the transcript was being opened.
-  if is_canceled_by_now() { return none }
-  semaphore.with_permit(
-    Starts,
-    () => RunningTest.start(plan.suite.command(name), plan.layout, plan.timeout),
-  ) catch tasks.CancelReason(_) {
-    none
-  }
-}
-
-fn keep(index: Size, take outcome: TestResult) {
-  Board.finish(index, outcome)
-  result_kept.wake_all()
-}
-
-fn report_results(test_count: Size, report: fn(TestResult) fails io.Error) -> Size {
-  claim if succeeds { deliver.calls.size == test_count }
-
-  // Each result that the scoreboard gives out is handed on, once and as it is.
-  claim before deliver(outcome, _) {
-    last Board.report_next returned some(outcome)
-      and Board.report_next.calls.size == deliver.calls.size + 1
-  }
-
-  var passed: Size = 0
-  for _ in 0..test_count {
-    _ = result_kept.wait_until(forever, () => Board.can_report())
-    outcome = Board.report_next() else panic("nothing cancels that wait")
-    if outcome.has_passed() { passed += 1 }
-    deliver(outcome, report)
-  }
-
-  passed
-}
-
-// A claim can count the calls of a function, but not those of a parameter.
-fn deliver(outcome: TestResult, report: fn(TestResult) fails io.Error) { report(outcome) }

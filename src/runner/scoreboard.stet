@@ -1,4 +1,5 @@
-// Which test starts next, and whose result is reported next. A test is known by its index.
+// Which test starts next, and whose result is reported next. A test is known by its index in
+// the suite.
 import ./results { TestResult }
 
 pub type Slot = waiting | running | done(TestResult)
@@ -19,6 +20,9 @@ pub type Scoreboard {
     @slots.size == old @slots.size
       and every index, slot in old @slots { slot is not :done(_) or @slots[index] == slot }
   }
+
+// The scoreboard of the run, which its jobs share.
+pub locked port Board = Scoreboard { start_next, finish, can_report, report_next }
 
 pub fn Scoreboard.new(test_count: Size, max_running: Size) -> Scoreboard {
   claim result.slots.size == test_count and result.started == 0
