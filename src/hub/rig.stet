@@ -1,5 +1,8 @@
-// A hub, and the trouble that a test has set up for it.
+// A hub, and the trouble that a test has set up for it. The spec functions in its claims are in
+// rig_spec.stet.
 pub module
+
+part rig_spec
 
 import wire/messages { Message }
 import wire/replies { Reply }
@@ -48,10 +51,6 @@ pub type Rig {
     @hub.port_count == old @hub.port_count and @hub.devices == old @hub.devices
   }
 
-spec fn is_fault_for(request: Request, key: FaultKey) -> Bool {
-  request.message is :fault(port, code, _) and key == (port, code)
-}
-
 pub fn Rig.new(layout: Layout) -> Rig {
   claim identical(result.hub, Hub(layout)) and result.unmet == []
   claim every port: u8 {
@@ -59,37 +58,6 @@ pub fn Rig.new(layout: Layout) -> Rig {
   }
 
   Rig { hub: Hub(layout) }
-}
-
-// How many more messages have to be answered before the port's device leaves.
-pub spec fn Rig.delay(self, port: u8) -> u8? { @unplugs.get(port)?.delay }
-
-pub spec fn Rig.stalls_left(self, port: u8, code: u8) -> u8 {
-  @faults.get((port, code))?.stalls_left else 0
-}
-
-// Whether a fault stalls this message.
-pub spec fn Rig.is_faulted(self, message: Message) -> Bool {
-  @hub.allows(message) and any port: u8 {
-    @hub.is_for(message, port) and @stalls_left(port, message.code()) > 0
-  }
-}
-
-// Whether README.md's table of messages lets this one be carried out.
-pub spec fn Rig.allows(self, message: Message) -> Bool {
-  @hub.allows(message)
-    and not @is_faulted(message)
-    and not (message is :unplug(port, _) and @delay(port) is not none)
-}
-
-spec fn without(requests: [Request], met: Request) -> [Request] {
-  requests.filter(request => request != met)
-}
-
-// Only claims use this, since they can't call `handle` themselves.
-fn hub_after(take hub: Hub, message: Message) -> Hub {
-  _ = hub.handle(message) catch _ { Reply.stall }
-  hub
 }
 
 // A failure means that the message is stalled. Either way, call `remove_due` next.
@@ -176,11 +144,6 @@ fn Rig.fault_for(self, message: Message) -> FaultKey? {
   if (try @faults.get(key)).stalls_left > 0 { key } else { none }
 }
 
-pub spec fn Rig.delay_after(self, port: u8, answered: Message) -> u8? {
-  delay = try @delay(port)
-  if answered.code() < 0x20 and delay > 0 { delay - 1 } else { delay }
-}
-
 // Unplugs the devices whose delay is over now that this message has been answered, lowest port
 // first.
 pub fn Rig.remove_due(edit self, answered: Message) -> List<Departure> {
@@ -227,20 +190,6 @@ pub fn Rig.remove_due(edit self, answered: Message) -> List<Departure> {
   }
 
   departures
-}
-
-// Whether the port's device has left, and its trouble with it.
-pub spec fn Rig.is_cleared(self, port: u8) -> Bool {
-  @hub.state(port) is :empty
-    and @hub.has_changed[port]
-    and @delay(port) is none
-    and every code: u8 { @stalls_left(port, code) == 0 }
-}
-
-spec fn Rig.is_same_port(self, before: Rig, port: u8) -> Bool {
-  @hub.is_same_port(before.hub, port)
-    and @delay(port) == before.delay(port)
-    and every code: u8 { @stalls_left(port, code) == before.stalls_left(port, code) }
 }
 
 // Returns the ports whose delay is over.
