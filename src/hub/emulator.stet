@@ -425,26 +425,29 @@ fn Hub.port_at(self, address: u8) -> u8? {
   none
 }
 
-fn Hub.read(self, address: u8, number: u8) -> Payload {
+// An endpoint, its device's port, and its position among that device's endpoints.
+type FoundEndpoint { endpoint: read Endpoint, port: u8, at: Size }
+
+fn Hub.find_endpoint(self, address: u8, number: u8) -> FoundEndpoint {
   port = @port_at(address) else fail Refusal.not_configured
   :configured(_, endpoints) = @slots[port].stage else fail Refusal.not_configured
-  endpoints[find_endpoint(endpoints, number)].data.bytes
+  at = endpoints.find_where(endpoint => endpoint.number == number)
+    else fail Refusal.no_such_endpoint
+  FoundEndpoint { endpoint: endpoints[at], port, at }
+}
+
+fn Hub.read(self, address: u8, number: u8) -> Payload {
+  @find_endpoint(address, number).endpoint.data.bytes
 }
 
 // Returns the device's port, and the endpoint's position among its endpoints.
 fn Hub.find_writable(self, address: u8, number: u8) -> (u8, Size) {
-  port = @port_at(address) else fail Refusal.not_configured
-  :configured(_, endpoints) = @slots[port].stage else fail Refusal.not_configured
-  at = find_endpoint(endpoints, number)
-  if not endpoints[at].writable { fail Refusal.not_writable }
-  (port, at)
+  found = @find_endpoint(address, number)
+  if not found.endpoint.writable { fail Refusal.not_writable }
+  (found.port, found.at)
 }
 
 fn Hub.write(edit self, address: u8, number: u8, payload: Payload) {
   (port, at) = @find_writable(address, number)
   if edit @slots[port].stage is :configured(_, endpoints) { endpoints[at].data.bytes = payload }
-}
-
-fn find_endpoint(endpoints: [Endpoint], number: u8) -> Size {
-  endpoints.find_where(endpoint => endpoint.number == number) else fail Refusal.no_such_endpoint
 }

@@ -111,30 +111,48 @@ pub fn Rig.handle(edit self, number: Int, message: Message) -> Reply fails Refus
   if @fault_for(message) is some(key) {
     // The driver's own mistakes come first, and don't use up the fault.
     @hub.check(message)
-    edit fault = @faults[key]
-    fault.stalls_left -= 1
-    if @unused_faults.get(key) == fault.request { @unused_faults.swap_remove(key) }
-    @unmet = proof_only(without(@unmet, fault.request))
+    @spend_stall(key)
     fail Refusal.injected
   }
 
   reply = @hub.handle(message)
   if message is :unplug(port, delay) {
-    if @unplugs.has(port) { fail Refusal.already_leaving }
-    request = Request { number, message }
-    @unmet = proof_only(@unmet + [request])
-    @unplugs[port] = Unplug { request, delay }
+    @add_unplug(Request { number, message }, port, delay)
   } else if message is :fault(port, code, count) {
-    key = (port, code)
-    request = Request { number, message }
-    @faults[key] = Fault { request, stalls_left: count }
-    if count > 0 {
-      @unmet = proof_only(@unmet + [request])
-      if not @unused_faults.has(key) { @unused_faults[key] = request }
-    }
+    @set_fault(Request { number, message }, (port, code), count)
   }
 
   reply
+}
+
+// Counts a stall against the fault that makes it, which has now taken effect.
+fn Rig.spend_stall(edit self, key: FaultKey) {
+  proved require @faults.get(key) is some(fault) and fault.stalls_left > 0
+
+  edit fault = @faults[key]
+  fault.stalls_left -= 1
+  if @unused_faults.get(key) == fault.request { @unused_faults.swap_remove(key) }
+  @unmet = proof_only(without(@unmet, fault.request))
+}
+
+fn Rig.add_unplug(edit self, request: Request, port: u8, delay: u8) {
+  proved require request.message == :unplug(port, delay) and @hub.state(port) is not :empty
+
+  if @unplugs.has(port) { fail Refusal.already_leaving }
+  @unmet = proof_only(@unmet + [request])
+  @unplugs[port] = Unplug { request, delay }
+}
+
+// This replaces any fault with the same key. A count of 0 only clears it, and so is never unmet.
+fn Rig.set_fault(edit self, request: Request, key: FaultKey, count: u8) {
+  proved require request.message == :fault(key.0, key.1, count)
+  proved require every earlier in @unmet { earlier.number < request.number }
+
+  @faults[key] = Fault { request, stalls_left: count }
+  if count > 0 {
+    @unmet = proof_only(@unmet + [request])
+    if not @unused_faults.has(key) { @unused_faults[key] = request }
+  }
 }
 
 // The fault that would stall this message, if there is one.
@@ -192,6 +210,10 @@ pub fn Rig.remove_due(edit self, answered: Message) -> List<Departure> {
   departures
 }
 
+// From this code up, a message is one by which a test sets up the bench, and not one that a driver
+// sends. Those don't count toward a delay.
+const first_setup_code = 0x20
+
 // Returns the ports whose delay is over.
 fn Rig.count_down(edit self, answered: Message) -> List<u8> {
   claim identical(self, Rig { ..old self, unplugs: @unplugs })
@@ -203,7 +225,7 @@ fn Rig.count_down(edit self, answered: Message) -> List<u8> {
     every earlier in 0..at { result[earlier] < port }
   }
 
-  if answered.code() < 0x20 {
+  if answered.code() < first_setup_code {
     for _, edit unplug in @unplugs {
       if unplug.delay > 0 { unplug.delay -= 1 }
     }
