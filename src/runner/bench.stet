@@ -13,6 +13,7 @@ import ./plan { Plan }
 import ./reporting { deliver, keep, report_results }
 import ./results { TestResult }
 import ./scoreboard { Board, Scoreboard }
+import ./suite { Suite }
 import ./transcript { Transcript }
 
 // Calls `report` once for each test, in the suite's order, even if the task is canceled. If it
@@ -22,11 +23,7 @@ pub fn run(plan: Plan, report: concurrent fn(TestResult) fails io.Error) -> Size
 
   // The scoreboard gives back what it was given, in the order of the indexes. So each result is
   // reported under its own test's name, and one that has lost its execute bit can't pass.
-  claim before Board.finish(index, outcome) {
-    plan.suite.tests.get(index) is some(test)
-      and outcome.name == test.name
-      and (outcome.ending is not :ran(_) or not test.lacks_execute_bit)
-  }
+  claim before Board.finish(index, outcome) { belongs_to(outcome, plan.suite, index) }
 
   // What these two claim would be no use if there were another way to start or report a test.
   claim never uses exec.start except [run_next]
@@ -45,6 +42,13 @@ pub fn run(plan: Plan, report: concurrent fn(TestResult) fails io.Error) -> Size
   }
 }
 
+// Whether the result has this test's name, and doesn't say that it ran if it has no execute bit.
+spec fn belongs_to(outcome: TestResult, suite: Suite, index: Int) -> Bool {
+  suite.tests.get(index) is some(test)
+    and outcome.name == test.name
+    and (outcome.ending is not :ran(_) or not test.lacks_execute_bit)
+}
+
 // This comes before any test's clock starts, so that no test pays for what the last run left.
 fn discard_last_run(plan: Plan) {
   for test in plan.suite.tests {
@@ -61,6 +65,7 @@ fn run_tests(plan: Plan, job_count: Size) {
 // A cancel leaves some tests waiting, and they get results too.
 fn pass_over_rest(plan: Plan) {
   claim before Board.finish(_, outcome) { outcome.ending is :not_run }
+  claim before Board.finish(index, outcome) { belongs_to(outcome, plan.suite, index) }
 
   // The jobs have all ended, so there's room, and none means that no test is left.
   while Board.start_next() is some(index) {
@@ -86,6 +91,7 @@ fn run_next(plan: Plan) -> Bool {
 
   // What's kept is the very result that the test ended with.
   claim before Board.finish(index, outcome) { run_test(_, index) returned outcome }
+  claim before Board.finish(index, outcome) { belongs_to(outcome, plan.suite, index) }
 
   index = Board.start_next() else return false
   keep(index, run_test(plan, index))
