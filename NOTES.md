@@ -31,10 +31,6 @@
   the start of a file with no execute bit is read.
 
 **Running them**
-- A test gets no arguments, and runs in the bench's working folder, with its environment, apart from
-  variables whose names begin with STET_.
-- With more than 255 tests at once, some share a thread of the bench, and so can slow each other.
-- Fewer tests than `--jobs` run at once if the system's limit on open files wouldn't allow more.
 - A test that leaves too many replies unread is blocked until it reads them. So are its helpers, and
   what one hasn't passed on by the time it's killed is lost.
 - A test and its helpers get no warning before they're killed. Helpers can outlive a test only if it
@@ -57,7 +53,6 @@
 - A device leaves after the reply to the message that ends its delay. So if that's a `get_changes`,
   a `get_status` or a `reset`, the driver couldn't know from it, and the excuse begins afterward.
 - `get_changes` lists a port once, even if it has the same device again by then.
-- A `port` of `null` in the file of descriptors is the same as none.
 
 **Results and transcripts**
 - Results are printed in the order of the tests' names, each as soon as those before it are known.
